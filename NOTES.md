@@ -1,0 +1,16 @@
+# Notes
+
+## Open questions
+- **Whose budget is it?** The spec doesn't say. Here it's a number of pages for each module, which the technician gives with each question.
+- **How much evidence makes a fault?** The thresholds in README.md are invented, like the layout, and haven't been tuned on real modules.
+- **Where did suppressed errors happen?** Nobody knows. They're credited to the address in the report that counts them, as that is a sample of the storm.
+- **Should a fault ever be forgotten?** Here none is, since a retired page goes quiet without having healed.
+
+## Rules that must always hold
+1. Repeated errors at one address never count as a failing row.
+2. Every error belongs to exactly one fault or to the strays.
+3. A module's history follows its serial number when it moves to another machine.
+4. An acknowledged report is counted exactly once, however often or late it arrives, and even after a crash.
+5. I'm never told to retire more pages than my budget, or a page that has no fault.
+6. I'm never sent to the site for strays, or for faults that my budget can retire.
+7. No fault in an installed module is passed over: its pages are listed, or the module justifies a trip.
