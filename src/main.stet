@@ -1,0 +1,40 @@
+// collector --reports HOST:PORT --listen HOST:PORT
+//
+// Collects corrected memory errors over UDP, and answers technicians' questions over TCP.
+// README.md describes both protocols.
+import cli
+import net
+import system
+import tasks
+import server/listener
+import server/saved_state
+import ./intake
+import ./state { database }
+import ./talk
+
+data Options is cli.Cli {
+  reports: net.Address,  // where machines send their reports, over UDP
+  listen: net.Address,   // where technicians connect, over TCP
+}
+
+// The exit code is 2 for a bad setting, 3 if the data is in use, 4 if it's damaged, and 1 for any
+// other failure.
+fn main() {
+  system.private_file_modes()  // so that this machine's other users can't read what it saves
+  options = cli.read<Options>("collector")
+  with saved_state.Store = database.open() {
+    socket = net.listen_udp(options.reports.host, options.reports.port)
+    database.upkeep().run(() => {
+      has_listened = listener.serve(
+        options.listen.host,
+        options.listen.port,
+        talk.options,
+        port => Console.line("listening on {options.listen.line_with_port(port)}"),
+        connection => talk.handle_connection(edit connection),
+        talk.send_goodbye,
+        background: () => intake.serve(socket),
+      )
+      if not has_listened { tasks.quit(1) }
+    })
+  }
+}

@@ -1,0 +1,74 @@
+// What a machine tells the collector, and how that's written in a datagram.
+import ./layout { Address, Bank, Column, Row }
+
+const max_name_size = 64
+
+pub type Name = Text where 1 <= it.size <= max_name_size and it.bytes.all(byte => is_in_name(byte))
+pub type Serial = Name
+pub type Slot = Int where 0 <= it <= 255
+pub type Sequence = Int where it >= 0
+
+fn is_in_name(byte: u8) -> Bool {
+  byte.is_letter() or byte.is_digit() or byte is '-' | '_' | '.'
+}
+
+// A machine picks a new `boot` whenever it starts to number its reports afresh.
+pub data ReportId { machine: Name, boot: Name, sequence: Sequence }
+
+// `suppressed` counts the module's errors since its last report that got no report of their own.
+pub data CorrectedError { address: Address, suppressed: u32 }
+
+pub type Event = error(Serial, CorrectedError)
+
+pub data Report { id: ReportId, time: Moment, slot: Slot, event: Event }
+
+// A malformed report still has an id, so that its sender can be told to stop repeating it.
+pub type ParseError = not_a_report | malformed(ReportId)
+
+pub fn parse(text: Str) -> Report fails ParseError {
+  words = text.words().list()
+  [verb, machine, boot, sequence, ..] = words[..] else fail :not_a_report
+  if verb != "ERROR" { fail :not_a_report }
+  id = parse_id(machine, boot, sequence) else fail :not_a_report
+  parse_body(id, verb, words[4..]) else fail :malformed(id)
+}
+
+// Reads a decimal number that has no sign.
+pub fn parse_number(word: Str) -> Int? { Int.of(try word.to_u64()) }
+
+fn parse_id(machine: Str, boot: Str, sequence: Str) -> ReportId? {
+  ReportId {
+    machine: try Name.of(machine),
+    boot: try Name.of(boot),
+    sequence: try Sequence.of(try parse_number(sequence)),
+  }
+}
+
+fn parse_body(id: ReportId, verb: Str, words: [Str]) -> Report? {
+  [time, slot, ..] = words else return none
+  Report {
+    id,
+    time: try Moment.checked_from_seconds(try parse_number(time)),
+    slot: try Slot.of(try parse_number(slot)),
+    event: try parse_event(verb, words[2..]),
+  }
+}
+
+fn parse_event(verb: Str, words: [Str]) -> Event? {
+  match (verb, words) {
+    ("ERROR", [serial, bank, row, column, suppressed]) => {
+      address = try parse_address(bank, row, column)
+      error = CorrectedError { address, suppressed: try u32.of(try parse_number(suppressed)) }
+      :error(try Name.of(serial), error)
+    }
+    else => none
+  }
+}
+
+fn parse_address(bank: Str, row: Str, column: Str) -> Address? {
+  Address {
+    bank: try Bank.of(try parse_number(bank)),
+    row: try Row.of(try parse_number(row)),
+    column: try Column.of(try parse_number(column)),
+  }
+}

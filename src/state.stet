@@ -1,0 +1,45 @@
+// The stored data, and how a report changes it.
+import server/saved_state
+import server/store
+import ./layout { Address }
+import ./report { CorrectedError, Report, Serial }
+import ./tally { Spot, Tally }
+
+pub type State {
+  // No machine is part of this key, so a module takes its errors with it when it moves.
+  tallies: store.Table<(Serial, Address), Tally> = store.Table(),
+}
+
+pub State is store.Tables
+
+pub const database = saved_state.Database<State>.new()
+
+pub fn State.new() -> State { State {} }
+
+pub State is saved_state.Stored {
+  fn rules(before: State, after: State, edit tx: saved_state.Tx) {
+    only_grows = after.tallies.all_changes(before.tallies, (_, earlier, later) => {
+      (earlier?.errors() else 0) <= (later?.errors() else 0)
+    })
+
+    tx.guard_rule("no error is forgotten", only_grows)
+  }
+}
+
+pub fn State.record(edit self, report: Report) {
+  match report.event {
+    :error(serial, error) => @count_error(serial, error)
+  }
+}
+
+fn State.count_error(edit self, serial: Serial, error: CorrectedError) {
+  var tally = @tallies.get((serial, error.address)) else Tally {}
+  tally.reported += 1
+  tally.suppressed += error.suppressed
+  @tallies.put((serial, error.address), tally)
+}
+
+// Returns each address at which the module has had errors, in order.
+pub fn State.spots(self, serial: Serial) -> List<Spot> {
+  @tallies.all().under(serial).map(row => Spot { address: row.key().1, tally: row.value() })
+}

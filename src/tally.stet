@@ -1,0 +1,9 @@
+// Counts of errors.
+import ./layout { Address }
+
+pub data Tally { reported: Size = 0, suppressed: Size = 0 }
+
+pub fn Tally.errors(self) -> Int { @reported + @suppressed }
+
+// An address that has had errors, with their count.
+pub data Spot { address: Address, tally: Tally }
