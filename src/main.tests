@@ -1,4 +1,5 @@
 // These tests run the real main on a simulated network, disk and clock.
+import tasks
 import server/scenarios {
   checkpoint, power_loss, send_sigterm, set_disk_fault, start, udp_connect_to, write_bytes,
 }
@@ -69,5 +70,31 @@ test "a shutdown is clean, and doesn't wait for an idle technician" {
     expect since.exit_codes() == [0]
     elapsed_ms = checkpoint().at - since.at
     expect elapsed_ms < 1000
+  })
+}
+
+test "copies of a report that arrive at once are counted once" {
+  with_server(() => {
+    replies = simulate(only: [], () => {
+      tasks.map_index(4, i => tell("ERROR m b {i / 2} 1000 0 S 1 2 3 5", "socket-{i}"))
+    })
+
+    expect replies == ["OK m b 0", "OK m b 0", "OK m b 1", "OK m b 1"]
+    expect ask("ERRORS S") == ["OK 1", "bank=1 row=2 column=3 reported=2 suppressed=10"]
+  })
+}
+
+test "whatever fails, a report that's repeated until it's acknowledged is counted once" {
+  with_server(() => {
+    text = "ERROR m b 1 1000 0 S 1 2 3 5"
+    counted_once: List<Text> = ["OK 1", "bank=1 row=2 column=3 reported=1 suppressed=5"]
+    if simulate(() => tell(text)) == "OK m b 1" { expect ask("ERRORS S") == counted_once }
+    expect tell(text, "again") == "OK m b 1"
+
+    power_loss()
+    start([])
+    expect ask("ERRORS S", "after") == counted_once
+    expect tell(text, "once more") == "OK m b 1"
+    expect ask("ERRORS S", "after") == counted_once
   })
 }

@@ -2,12 +2,14 @@
 import server/saved_state
 import server/store
 import ./layout { Address }
+import ./receipts { Receipts }
 import ./report { CorrectedError, Report, Serial }
 import ./tally { Spot, Tally }
 
 pub type State {
   // No machine is part of this key, so a module takes its errors with it when it moves.
   tallies: store.Table<(Serial, Address), Tally> = store.Table(),
+  receipts: Receipts = Receipts.new(),
 }
 
 pub State is store.Tables
@@ -26,7 +28,10 @@ pub State is saved_state.Stored {
   }
 }
 
+// A report whose id has been recorded before changes nothing.
 pub fn State.record(edit self, report: Report) {
+  if @receipts.has(report.id) { return }
+  @receipts.add(report.id)
   match report.event {
     :error(serial, error) => @count_error(serial, error)
   }
