@@ -29,7 +29,7 @@ test "acknowledged errors are added up by address, and survive a power failure" 
 
     power_loss()
     start([])
-    expect ask("ERRORS S") == ["OK 1", "bank=1 row=2 column=3 reported=2 suppressed=40"]
+    expect ask("ERRORS S") == ["OK 1", "cell bank=1 row=2 column=3 reported=2 suppressed=40"]
   })
 }
 
@@ -49,7 +49,7 @@ test "a report that can't be saved isn't acknowledged, and can be sent again" {
 
     set_disk_fault(:ok)
     expect tell("ERROR m b 1 1000 0 S 1 2 3 0") == "OK m b 1"
-    expect ask("ERRORS S") == ["OK 1", "bank=1 row=2 column=3 reported=1 suppressed=0"]
+    expect ask("ERRORS S") == ["OK 1", "stray bank=1 row=2 column=3 reported=1 suppressed=0"]
   })
 }
 
@@ -80,14 +80,14 @@ test "copies of a report that arrive at once are counted once" {
     })
 
     expect replies == ["OK m b 0", "OK m b 0", "OK m b 1", "OK m b 1"]
-    expect ask("ERRORS S") == ["OK 1", "bank=1 row=2 column=3 reported=2 suppressed=10"]
+    expect ask("ERRORS S") == ["OK 1", "cell bank=1 row=2 column=3 reported=2 suppressed=10"]
   })
 }
 
 test "whatever fails, a report that's repeated until it's acknowledged is counted once" {
   with_server(() => {
     text = "ERROR m b 1 1000 0 S 1 2 3 5"
-    counted_once: List<Text> = ["OK 1", "bank=1 row=2 column=3 reported=1 suppressed=5"]
+    counted_once: List<Text> = ["OK 1", "cell bank=1 row=2 column=3 reported=1 suppressed=5"]
     if simulate(() => tell(text)) == "OK m b 1" { expect ask("ERRORS S") == counted_once }
     expect tell(text, "again") == "OK m b 1"
 

@@ -1,13 +1,15 @@
 // The technicians' questions, and the lines that answer them.
+import ./faults { Diagnosis, Region, diagnose }
 import ./layout { Address }
 import ./report { Name, Serial }
 import ./state { State }
-import ./tally { Tally }
+import ./tally { Spot }
 
-pub type Query = errors(Serial)
+pub type Query = faults(Serial) | errors(Serial)
 
 pub fn parse(line: Str) -> Query? {
   match line.words().list() {
+    ["FAULTS", serial] => :faults(try Name.of(serial))
     ["ERRORS", serial] => :errors(try Name.of(serial))
     else => none
   }
@@ -16,7 +18,8 @@ pub fn parse(line: Str) -> Query? {
 // Returns the whole reply, in which every line ends with a newline.
 pub fn answer(state: State, query: Query) -> Text {
   lines = match query {
-    :errors(serial) => error_lines(state, serial)
+    :faults(serial) => fault_lines(diagnose(state.spots(serial)))
+    :errors(serial) => error_lines(diagnose(state.spots(serial)))
   }
 
   var reply = "OK {lines.size}\n"
@@ -24,12 +27,40 @@ pub fn answer(state: State, query: Query) -> Text {
   reply
 }
 
-fn error_lines(state: State, serial: Serial) -> List<Text> {
-  state.spots(serial).map(spot => "{address_text(spot.address)} {tally_text(spot.tally)}")
+fn fault_lines(diagnosis: Diagnosis) -> List<Text> {
+  diagnosis.faults.map(fault => "{region_text(fault.region)} {totals_text(fault.spots)}")
+    + ["strays {totals_text(diagnosis.strays)}"]
+}
+
+fn error_lines(diagnosis: Diagnosis) -> List<Text> {
+  var lines = List<Text>()
+  for fault in diagnosis.faults {
+    for spot in fault.spots { lines.push("{fault.region.kind().name} {spot_text(spot)}") }
+  }
+
+  for spot in diagnosis.strays { lines.push("stray {spot_text(spot)}") }
+  lines
+}
+
+fn region_text(region: Region) -> Text {
+  match region {
+    :row(bank, row) => "row bank={bank} row={row}"
+    :column(bank, column) => "column bank={bank} column={column}"
+    :bank(bank) => "bank bank={bank}"
+    :cell(address) => "cell {address_text(address)}"
+  }
 }
 
 fn address_text(address: Address) -> Text {
   "bank={address.bank} row={address.row} column={address.column}"
 }
 
-fn tally_text(tally: Tally) -> Text { "reported={tally.reported} suppressed={tally.suppressed}" }
+fn spot_text(spot: Spot) -> Text {
+  "{address_text(spot.address)} reported={spot.tally.reported} suppressed={spot.tally.suppressed}"
+}
+
+fn totals_text(spots: [Spot]) -> Text {
+  reported = spots.sum(spot => spot.tally.reported)
+  suppressed = spots.sum(spot => spot.tally.suppressed)
+  "addresses={spots.size} reported={reported} suppressed={suppressed}"
+}

@@ -33,12 +33,13 @@ pub fn State.record(edit self, report: Report) {
   if @receipts.has(report.id) { return }
   @receipts.add(report.id)
   match report.event {
-    :error(serial, error) => @count_error(serial, error)
+    :error(serial, error) => @count_error(serial, error, report.time)
   }
 }
 
-fn State.count_error(edit self, serial: Serial, error: CorrectedError) {
-  var tally = @tallies.get((serial, error.address)) else Tally {}
+fn State.count_error(edit self, serial: Serial, error: CorrectedError, time: Moment) {
+  var tally = @tallies.get((serial, error.address)) else Tally { first_seen: time }
+  tally.first_seen = min(tally.first_seen, time)
   tally.reported += 1
   tally.suppressed += error.suppressed
   @tallies.put((serial, error.address), tally)

@@ -1,7 +1,7 @@
 // Counts of errors.
 import ./layout { Address }
 
-pub data Tally { reported: Size = 0, suppressed: Size = 0 }
+pub data Tally { reported: Size = 0, suppressed: Size = 0, first_seen: Moment }
 
 pub fn Tally.errors(self) -> Int { @reported + @suppressed }
 

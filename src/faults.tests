@@ -1,0 +1,100 @@
+import ./samples { scattered, spot_at }
+
+fn failing(take spots: List<Spot>) -> List<Region> {
+  diagnose(spots).faults.map(fault => fault.region)
+}
+
+test "a single error is a stray" {
+  expect failing([]) == []
+  expect diagnose([spot_at(1, 2, 3)]) == Diagnosis { faults: [], strays: [spot_at(1, 2, 3)] }
+}
+
+test "repeated errors at one address are a cell, however many there are" {
+  (reported, suppressed) = each((2, 0), (1, 1), (1 << 40, 1 << 50))
+  spot = spot_at(1, 2, 3, reported, suppressed)
+  expect failing([spot]) == [:cell(spot.address)]
+}
+
+test "a row takes three addresses in one bank, or two if one was seen in a storm" {
+  expect failing([spot_at(1, 2, 3), spot_at(1, 2, 4), spot_at(0, 2, 5)]) == []
+  expect failing([spot_at(1, 2, 3), spot_at(1, 2, 4), spot_at(1, 2, 5)]) == [:row(1, 2)]
+  expect failing([spot_at(1, 2, 3), spot_at(1, 2, 4, suppressed: 1)]) == [:row(1, 2)]
+}
+
+test "a column takes five addresses, or three in a storm" {
+  expect failing(List.filled_by(4, row => spot_at(1, row, 3))) == []
+  expect failing(List.filled_by(5, row => spot_at(1, row, 3))) == [:column(1, 3)]
+  expect failing(List.filled_by(3, row => spot_at(1, row, 3, suppressed: 9))) == [:column(1, 3)]
+}
+
+test "the error where a row crosses a column belongs to the row" {
+  spots = List.filled_by(6, row => spot_at(1, row, 3)) + [spot_at(1, 2, 8), spot_at(1, 2, 9)]
+  expect diagnose(spots).faults.map(fault => (fault.region, fault.spots.size))
+    == [(:row(1, 2), 3), (:column(1, 3), 5)]
+}
+
+test "a bank takes 32 scattered addresses within a week" {
+  almost = List.filled_by(31, i => spot_at(1, i, i))
+  expect failing(almost) == []
+  expect failing(almost + [spot_at(1, 99, 99, first_seen: 168h)]) == [:bank(1)]
+  expect failing(almost + [spot_at(1, 99, 99, first_seen: 168h + 1s)]) == []
+}
+
+test "a stray a day never adds up to a bank" {
+  expect failing(List.filled_by(1000, day => spot_at(1, day, day, first_seen: 24h * day))) == []
+}
+
+// ## A slow model, from the words of README.md
+
+fn model_points(spots: [Spot]) -> Int {
+  spots.size + spots.count(spot => spot.tally.suppressed != 0)
+}
+
+fn model_regions(spots: [Spot]) -> Map<Address, Region> {
+  var found = Map<Address, Region>()
+  for spot in spots {
+    Address { bank, row, .. } = spot.address
+    line = spots.filter(other => other.address.bank == bank and other.address.row == row)
+    if model_points(line) >= 3 { found[spot.address] = :row(bank, row) }
+  }
+
+  outside_rows = spots.filter(spot => not found.has(spot.address))
+  for spot in outside_rows {
+    Address { bank, column, .. } = spot.address
+    line =
+      outside_rows.filter(other => other.address.bank == bank and other.address.column == column)
+    if model_points(line) >= 5 { found[spot.address] = :column(bank, column) }
+  }
+
+  outside_lines = spots.filter(spot => not found.has(spot.address))
+  for spot in outside_lines {
+    if model_has_bad_week(outside_lines.filter(other => other.address.bank == spot.address.bank)) {
+      found[spot.address] = :bank(spot.address.bank)
+    } else if spot.tally.reported + spot.tally.suppressed > 1 {
+      found[spot.address] = :cell(spot.address)
+    }
+  }
+
+  found
+}
+
+fn model_has_bad_week(spots: [Spot]) -> Bool {
+  spots.any(first => {
+    start = first.tally.first_seen
+    model_points(spots.filter(spot => start <= spot.tally.first_seen <= start + 168h)) >= 32
+  })
+}
+
+test "every error is where the model puts it, and nowhere else" (seed: u64, count: u8) {
+  spots = scattered(seed, count, side: each(8, 32, 128))
+  diagnosis = diagnose(spots)
+
+  var found = Map<Address, Region>(), placed = copy diagnosis.strays
+  for fault in diagnosis.faults {
+    for spot in fault.spots { found[spot.address] = fault.region }
+    placed.extend(fault.spots)
+  }
+
+  expect found == model_regions(spots)
+  expect placed.sorted_by(spot => spot.address) == spots.sorted_by(spot => spot.address)
+}
