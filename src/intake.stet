@@ -7,6 +7,9 @@ import ./state { database }
 
 const max_datagram_size = 512
 
+// A report from the future would pin its module to one slot until that time came.
+const max_clock_lead = 5m
+
 type Datagram { sender: net.Peer, bytes: List<u8> }
 
 // Runs until it's canceled. Each datagram has a task of its own, so that many share one disk sync.
@@ -41,6 +44,8 @@ fn respond(bytes: [u8]) -> Text? {
   }
 
   id = id_text(received.id)
+  if received.time > Clock.now() + max_clock_lead { return "REFUSED {id} future" }
+
   database.change(rules.no_caller(), (state, _) => state.record(received)) catch e {
     Log.line("can't save a report: {e}")
     return "RETRY {id}"

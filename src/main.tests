@@ -98,3 +98,12 @@ test "whatever fails, a report that's repeated until it's acknowledged is counte
     expect ask("ERRORS S", "after") == counted_once
   })
 }
+
+test "a report from over five minutes in the future is refused" {
+  with_server(() => {
+    now = Clock.now().seconds()
+    expect tell("HOLDS m b 1 {now + 302} 0 S") == "REFUSED m b 1 future"
+    expect tell("HOLDS m b 2 {now + 300} 1 S") == "OK m b 2"
+    expect ask("MODULES") == ["OK 1", "S machine=m slot=1 errors=0"]
+  })
+}

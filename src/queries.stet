@@ -4,11 +4,14 @@ import ./layout { Address }
 import ./report { Name, Serial }
 import ./state { State }
 import ./tally { Spot }
+import ./whereabouts { Place, Whereabouts }
 
-pub type Query = faults(Serial) | errors(Serial)
+pub type Query = modules | history(Serial) | faults(Serial) | errors(Serial)
 
 pub fn parse(line: Str) -> Query? {
   match line.words().list() {
+    ["MODULES"] => :modules
+    ["HISTORY", serial] => :history(try Name.of(serial))
     ["FAULTS", serial] => :faults(try Name.of(serial))
     ["ERRORS", serial] => :errors(try Name.of(serial))
     else => none
@@ -17,7 +20,14 @@ pub fn parse(line: Str) -> Query? {
 
 // Returns the whole reply, in which every line ends with a newline.
 pub fn answer(state: State, query: Query) -> Text {
+  if query is :history(serial) | :faults(serial) | :errors(serial)
+      and not state.whereabouts.knows(serial) {
+    return "ERR unknown-module\n"
+  }
+
   lines = match query {
+    :modules => module_lines(state.whereabouts)
+    :history(serial) => history_lines(state.whereabouts, serial)
     :faults(serial) => fault_lines(diagnose(state.spots(serial)))
     :errors(serial) => error_lines(diagnose(state.spots(serial)))
   }
@@ -25,6 +35,19 @@ pub fn answer(state: State, query: Query) -> Text {
   var reply = "OK {lines.size}\n"
   for line in lines { reply.add("{line}\n") }
   reply
+}
+
+fn module_lines(whereabouts: Whereabouts) -> List<Text> {
+  whereabouts.serials().map(serial => {
+    errors = whereabouts.history(serial).sum(((_, stay)) => stay.errors)
+    "{serial} {whereabouts.place_of(serial).map(place_text) else "removed"} errors={errors}"
+  })
+}
+
+fn history_lines(whereabouts: Whereabouts, serial: Serial) -> List<Text> {
+  whereabouts.history(serial).map(((place, stay)) => {
+    "{place_text(place)} first={stay.first} last={stay.last} errors={stay.errors}"
+  })
 }
 
 fn fault_lines(diagnosis: Diagnosis) -> List<Text> {
@@ -41,6 +64,8 @@ fn error_lines(diagnosis: Diagnosis) -> List<Text> {
   for spot in diagnosis.strays { lines.push("stray {spot_text(spot)}") }
   lines
 }
+
+fn place_text(place: Place) -> Text { "machine={place.machine} slot={place.slot}" }
 
 fn region_text(region: Region) -> Text {
   match region {

@@ -35,3 +35,30 @@ test "faults are listed with the strays, and each address names what it belongs 
     "stray bank=0 row=1 column=1 reported=1 suppressed=0",
   ]
 }
+
+test "a module that was never reported is unknown, and not healthy" {
+  state = state_after(["HOLDS m 1 0 S1"])
+  expect ask(state, "{each("HISTORY", "FAULTS", "ERRORS")} S") == ["ERR unknown-module"]
+}
+
+test "errors follow a module to its next machine, and its successor starts clean" {
+  state = state_after([
+    "ERROR east 1 0 S 1 2 3 0",
+    "ERROR east 2 0 S 1 2 4 0",
+    "HOLDS east 3 0 T",
+    "ERROR west 4 7 S 1 2 5 0",
+  ])
+  expect ask(state, "FAULTS S")[1] == "row bank=1 row=2 addresses=3 reported=3 suppressed=0"
+  expect ask(state, "MODULES")
+    == ["OK 2", "S machine=west slot=7 errors=3", "T machine=east slot=0 errors=0"]
+  expect ask(state, "HISTORY S") == [
+    "OK 2",
+    "machine=east slot=0 first=1970-01-01T00:00:01.000Z last=1970-01-01T00:00:02.000Z errors=2",
+    "machine=west slot=7 first=1970-01-01T00:00:04.000Z last=1970-01-01T00:00:04.000Z errors=1",
+  ]
+}
+
+test "a module is removed once its slot is emptied or refilled, even in the same second" {
+  later = each("EMPTY m 1 0", "HOLDS m 2 0 T", "ERROR m 2 0 T 0 0 0 0")
+  expect ask(state_after(["ERROR m 1 0 S 1 2 3 4", later]), "MODULES")[1] == "S removed errors=5"
+}

@@ -15,10 +15,24 @@ fn is_in_name(byte: u8) -> Bool {
 // A machine picks a new `boot` whenever it starts to number its reports afresh.
 pub data ReportId { machine: Name, boot: Name, sequence: Sequence }
 
+pub ReportId is Ordered
+
 // `suppressed` counts the module's errors since its last report that got no report of their own.
 pub data CorrectedError { address: Address, suppressed: u32 }
 
-pub type Event = error(Serial, CorrectedError)
+// A slot's module has had an error, or the slot holds that module, or it holds none.
+pub type Event = error(Serial, CorrectedError) | holds(Serial) | empty
+
+pub fn Event.serial(self) -> Serial? {
+  match self {
+    :error(serial, _) | :holds(serial) => serial
+    :empty => none
+  }
+}
+
+pub fn Event.errors(self) -> Size {
+  if self is :error(_, error) { 1 + Int(error.suppressed) } else { 0 }
+}
 
 pub data Report { id: ReportId, time: Moment, slot: Slot, event: Event }
 
@@ -28,7 +42,7 @@ pub type ParseError = not_a_report | malformed(ReportId)
 pub fn parse(text: Str) -> Report fails ParseError {
   words = text.words().list()
   [verb, machine, boot, sequence, ..] = words[..] else fail :not_a_report
-  if verb != "ERROR" { fail :not_a_report }
+  if verb is not "ERROR" | "HOLDS" | "EMPTY" { fail :not_a_report }
   id = parse_id(machine, boot, sequence) else fail :not_a_report
   parse_body(id, verb, words[4..]) else fail :malformed(id)
 }
@@ -61,6 +75,8 @@ fn parse_event(verb: Str, words: [Str]) -> Event? {
       error = CorrectedError { address, suppressed: try u32.of(try parse_number(suppressed)) }
       :error(try Name.of(serial), error)
     }
+    ("HOLDS", [serial]) => :holds(try Name.of(serial))
+    ("EMPTY", []) => :empty
     else => none
   }
 }

@@ -5,11 +5,13 @@ import ./layout { Address }
 import ./receipts { Receipts }
 import ./report { CorrectedError, Report, Serial }
 import ./tally { Spot, Tally }
+import ./whereabouts { Whereabouts }
 
 pub type State {
   // No machine is part of this key, so a module takes its errors with it when it moves.
   tallies: store.Table<(Serial, Address), Tally> = store.Table(),
   receipts: Receipts = Receipts.new(),
+  pub readonly whereabouts: Whereabouts = Whereabouts.new(),
 }
 
 pub State is store.Tables
@@ -25,6 +27,10 @@ pub State is saved_state.Stored {
     })
 
     tx.guard_rule("no error is forgotten", only_grows)
+
+    by_address = after.tallies.total_change(before.tallies, tally => tally.errors())
+    by_stay = after.whereabouts.stays.total_change(before.whereabouts.stays, stay => stay.errors)
+    tx.guard_rule("every error is in a history", by_address == by_stay)
   }
 }
 
@@ -32,9 +38,8 @@ pub State is saved_state.Stored {
 pub fn State.record(edit self, report: Report) {
   if @receipts.has(report.id) { return }
   @receipts.add(report.id)
-  match report.event {
-    :error(serial, error) => @count_error(serial, error, report.time)
-  }
+  @whereabouts.note(report)
+  if report.event is :error(serial, error) { @count_error(serial, error, report.time) }
 }
 
 fn State.count_error(edit self, serial: Serial, error: CorrectedError, time: Moment) {
