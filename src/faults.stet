@@ -27,6 +27,8 @@ pub fn Region.kind(self) -> Kind {
 
 pub data Fault { region: Region, spots: List<Spot> }
 
+pub fn Fault.errors(self) -> Int { @spots.sum(spot => spot.tally.errors()) }
+
 pub data Diagnosis { faults: List<Fault>, strays: List<Spot> }
 
 // Takes one spot for each address.

@@ -1,12 +1,19 @@
 // The technicians' questions, and the lines that answer them.
 import ./faults { Diagnosis, Region, diagnose }
 import ./layout { Address }
+import ./repair
 import ./report { Name, Serial }
 import ./state { State }
 import ./tally { Spot }
 import ./whereabouts { Place, Whereabouts }
 
-pub type Query = modules | history(Serial) | faults(Serial) | errors(Serial)
+pub type Query =
+  | modules
+  | history(Serial)
+  | faults(Serial)
+  | errors(Serial)
+  | pages(budget: Size)
+  | trips(budget: Size)
 
 pub fn parse(line: Str) -> Query? {
   match line.words().list() {
@@ -14,9 +21,13 @@ pub fn parse(line: Str) -> Query? {
     ["HISTORY", serial] => :history(try Name.of(serial))
     ["FAULTS", serial] => :faults(try Name.of(serial))
     ["ERRORS", serial] => :errors(try Name.of(serial))
+    ["PAGES", budget] => :pages(try parse_budget(budget))
+    ["TRIPS", budget] => :trips(try parse_budget(budget))
     else => none
   }
 }
+
+fn parse_budget(word: Str) -> Size? { Size.of(try report.parse_number(word)) }
 
 // Returns the whole reply, in which every line ends with a newline.
 pub fn answer(state: State, query: Query) -> Text {
@@ -30,6 +41,8 @@ pub fn answer(state: State, query: Query) -> Text {
     :history(serial) => history_lines(state.whereabouts, serial)
     :faults(serial) => fault_lines(diagnose(state.spots(serial)))
     :errors(serial) => error_lines(diagnose(state.spots(serial)))
+    :pages(budget) => page_lines(state, budget)
+    :trips(budget) => trip_lines(state, budget)
   }
 
   var reply = "OK {lines.size}\n"
@@ -62,6 +75,28 @@ fn error_lines(diagnosis: Diagnosis) -> List<Text> {
   }
 
   for spot in diagnosis.strays { lines.push("stray {spot_text(spot)}") }
+  lines
+}
+
+fn page_lines(state: State, budget: Size) -> List<Text> {
+  var lines = List<Text>()
+  for (serial, place) in state.whereabouts.installed() {
+    pages = repair.pages_to_retire(diagnose(state.spots(serial)).faults, budget)
+    if pages.is_empty() { continue }
+    numbers = pages.sorted().map(page => "{page}").join(",")
+    lines.push("{serial} {place_text(place)} pages={numbers}")
+  }
+
+  lines
+}
+
+fn trip_lines(state: State, budget: Size) -> List<Text> {
+  var lines = List<Text>()
+  for (serial, place) in state.whereabouts.installed() {
+    reason = repair.trip_reason(diagnose(state.spots(serial)).faults, budget) else continue
+    lines.push("{serial} {place_text(place)} reason={reason.name}")
+  }
+
   lines
 }
 

@@ -62,3 +62,24 @@ test "a module is removed once its slot is emptied or refilled, even in the same
   later = each("EMPTY m 1 0", "HOLDS m 2 0 T", "ERROR m 2 0 T 0 0 0 0")
   expect ask(state_after(["ERROR m 1 0 S 1 2 3 4", later]), "MODULES")[1] == "S removed errors=5"
 }
+
+test "a row is retired where its module is now, or else justifies a trip" {
+  state = state_after([
+    "ERROR east 1 0 S 1 2 3 9",
+    "ERROR west 2 7 S 1 2 4 0",
+    "ERROR east 3 0 T 1 1 1 0",
+  ])
+  expect ask(state, "PAGES 2") == ["OK 1", "S machine=west slot=7 pages=130,131"]
+  expect ask(state, "TRIPS 2") == ["OK 0"]
+  expect ask(state, "PAGES 1") == ["OK 0"]
+  expect ask(state, "TRIPS 1") == ["OK 1", "S machine=west slot=7 reason=budget"]
+}
+
+test "a module that has been replaced needs no repair" {
+  state = state_after(["ERROR m 1 0 S 1 2 3 9", "HOLDS m 2 0 T"])
+  expect ask(state, each("PAGES 9", "TRIPS 0")) == ["OK 0"]
+}
+
+test "a budget is a count" {
+  expect parse(each("PAGES", "PAGES -1", "TRIPS x", "TRIPS 1 2")) is none
+}

@@ -61,6 +61,10 @@ pub fn Whereabouts.place_of(self, serial: Serial) -> Place? {
   if @latest_of_place.get(sighting.place) == sighting.stamp { sighting.place } else { none }
 }
 
+pub fn Whereabouts.installed(self) -> List<(Serial, Place)> {
+  @serials().filter_map(serial => @place_of(serial).map(place => (serial, place)))
+}
+
 // Returns the module's stays, oldest first. A machine's restart doesn't begin a new one.
 pub fn Whereabouts.history(self, serial: Serial) -> List<(Place, Stay)> {
   by_boot = @stays.all().under(serial).map(row => (row.key().1, row.value()))

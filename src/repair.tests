@@ -1,0 +1,62 @@
+import ./faults { diagnose }
+import ./samples { spot_at }
+import ./tally { Spot }
+
+type Few = Int where 0 <= it < 16
+
+// Three addresses, all in the row's first page.
+fn bad_row(row: layout.Row, errors: Size) -> List<Spot> {
+  [spot_at(0, row, 0), spot_at(0, row, 1), spot_at(0, row, 2, reported: errors - 2)]
+}
+
+test "strays need no repair" {
+  found = diagnose([spot_at(0, 1, 1), spot_at(0, 2, 2)]).faults
+  expect pages_to_retire(found, 9) == []
+  expect trip_reason(found, 0) is none
+}
+
+test "two cells in one page cost one page" {
+  found = diagnose([spot_at(0, 1, 1, reported: 2), spot_at(0, 1, 2, reported: 2)]).faults
+  expect pages_to_retire(found, 1) == [64]
+  expect trip_reason(found, 1) is none
+  expect pages_to_retire(diagnose([spot_at(0, 0, 9, reported: 3)]).faults + found, 1) == [64]
+}
+
+test "a column or a bank justifies a trip whatever the budget, and uses none of it" {
+  column = diagnose(List.filled_by(5, row => spot_at(1, row, 3)) + bad_row(0, 3)).faults
+  expect trip_reason(column, 1 << 40) == :column
+  expect pages_to_retire(column, 1 << 40) == [0, 1]
+
+  bank = diagnose(List.filled_by(32, i => spot_at(1, i, i))).faults
+  expect trip_reason(bank, 1 << 40) == :bank
+  expect pages_to_retire(bank, 1 << 40) == []
+}
+
+test "a tight budget covers the most errors, with the fewest pages" (
+  kinds: [(Bool, Few); 7],
+  budget: Few,
+) {
+  var spots = List<Spot>()
+  for row, (is_row, extra) in kinds {
+    spots.append(
+      if is_row { bad_row(row, 3 + extra) } else { [spot_at(0, row, 9 + row, reported: 3 + extra)] }
+    )
+  }
+
+  // This tries every subset of the faults.
+  var best = (0, 0)
+  for subset in 0..(1 << 7) {
+    var errors = 0, cost = 0
+    for at, (is_row, extra) in kinds {
+      if ((subset >> at) & 1) == 0 { continue }
+      errors += 3 + extra
+      cost += if is_row { 2 } else { 1 }
+    }
+
+    if cost <= budget and (errors, -cost) > best { best = (errors, -cost) }
+  }
+
+  pages = pages_to_retire(diagnose(spots).faults, budget)
+  covered = spots.filter(spot => pages.has(spot.address.page())).sum(spot => spot.tally.errors())
+  expect (covered, -pages.size) == best
+}
