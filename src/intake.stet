@@ -3,6 +3,7 @@ import net
 import tasks
 import server/rules
 import ./report { ReportId }
+import ./signing { Signer }
 import ./state { database }
 
 const max_datagram_size = 512
@@ -13,14 +14,11 @@ const max_clock_lead = 5m
 type Datagram { sender: net.Peer, bytes: List<u8> }
 
 // Runs until it's canceled. Each datagram has a task of its own, so that many share one disk sync.
-pub fn serve(socket: net.Socket) {
+pub fn serve(socket: net.Socket, signer: Signer) {
   tasks.workers<Datagram>(
     limits: tasks.request_limits,
     () => next_datagram(socket),
-    datagram => {
-      // If the reply is lost, the machine sends its report again.
-      if respond(datagram.bytes) is some(reply) { _ = Udp.reply(socket, datagram.sender, reply) }
-    },
+    datagram => handle_datagram(socket, signer, datagram),
   )
   if not tasks.is_canceled() { panic("the socket for reports has failed") }
 }
@@ -34,9 +32,17 @@ fn next_datagram(socket: net.Socket) -> tasks.Next<Datagram> {
   }
 }
 
+fn handle_datagram(socket: net.Socket, signer: Signer, datagram: Datagram) {
+  text = signer.verify(datagram.bytes) else return
+  reply = respond(text) else return
+
+  // If the reply is lost, the machine sends its report again.
+  _ = Udp.reply(socket, datagram.sender, signer.sign(reply))
+}
+
 // Only reports get a reply, since two servers that answered each other's replies would never stop.
-fn respond(bytes: [u8]) -> Text? {
-  received = report.parse(try bytes.utf8()) catch e {
+fn respond(text: Str) -> Text? {
+  received = report.parse(text) catch e {
     return match e {
       :not_a_report => none
       :malformed(id) => "REFUSED {id_text(id)} malformed"

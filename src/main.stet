@@ -1,4 +1,4 @@
-// collector --reports HOST:PORT --listen HOST:PORT
+// REPORT_KEY=KEY TOKENS=NAME:TOKEN,… collector --reports HOST:PORT --listen HOST:PORT
 //
 // Collects corrected memory errors over UDP, and answers technicians' questions over TCP.
 // README.md describes both protocols.
@@ -6,9 +6,11 @@ import cli
 import net
 import system
 import tasks
+import server/config
 import server/listener
 import server/saved_state
 import ./intake
+import ./signing
 import ./state { database }
 import ./talk
 
@@ -22,6 +24,9 @@ data Options is cli.Cli {
 fn main() {
   system.private_file_modes()  // so that this machine's other users can't read what it saves
   options = cli.read<Options>("collector")
+  signer = signing.from_env()
+  tokens = config.tokens_from_env("TOKENS")
+
   with saved_state.Store = database.open() {
     socket = net.listen_udp(options.reports.host, options.reports.port)
     database.upkeep().run(() => {
@@ -30,9 +35,9 @@ fn main() {
         options.listen.port,
         talk.options,
         port => Console.line("listening on {options.listen.line_with_port(port)}"),
-        connection => talk.handle_connection(edit connection),
+        connection => talk.handle_connection(edit connection, tokens),
         talk.send_goodbye,
-        background: () => intake.serve(socket),
+        background: () => intake.serve(socket, signer),
       )
       if not has_listened { tasks.quit(1) }
     })

@@ -1,24 +1,47 @@
 // These tests run the real main on a simulated network, disk and clock.
+import codec
+import sha256
 import tasks
 import server/scenarios {
-  checkpoint, power_loss, send_sigterm, set_disk_fault, start, udp_connect_to, write_bytes,
+  checkpoint, close, power_loss, send_sigterm, set_disk_fault, start, udp_connect_to, write_bytes,
 }
 
 with scenarios
 
 const flags = ["--reports", "127.0.0.1:8091", "--listen", "127.0.0.1:8090"]
+const key = "the-key-of-the-machines"
+const token = "the-token-of-a-technician"
 
-fn with_server(scenario: fn()) { scenarios.run(main, settings: flags, scenario) }
-
-// Sends a report from the named socket. Returns the reply, which is empty if there wasn't one.
-fn tell(text: Str, socket: Str = "machine") -> Text {
-  udp_connect_to(socket, 8091)
-  write_bytes(socket, text, 5s).bytes().utf8_lossy()
+fn with_server(scenario: fn()) {
+  var settings: List<Str> = ["REPORT_KEY={key}", "TOKENS=ann:{token}"]
+  settings.extend(flags)
+  scenarios.run(main, settings: settings, scenario)
 }
 
-// Asks a question on the named connection, and returns the lines of the reply.
-fn ask(line: Str, connection: Str = "technician") -> List<Text> {
-  write_bytes(connection, "{line}\n", 5s).bytes().utf8_lossy().lines().map(each => "{each}")
+fn signed(text: Str, with_key: Str = key) -> Text {
+  "{codec.hex(sha256.hmac(with_key, text).to_send())} {text}"
+}
+
+// Sends a datagram from the named socket. Returns the reply, which is empty if there wasn't one.
+fn send_datagram(datagram: Str, socket: Str = "machine") -> Text {
+  udp_connect_to(socket, 8091)
+  write_bytes(socket, datagram, 5s).bytes().utf8_lossy()
+}
+
+// Sends a signed report, and returns the text of the signed reply.
+fn tell(text: Str, socket: Str = "machine") -> Text {
+  datagram = send_datagram(signed(text), socket)
+  reply = datagram.cut(' ').1 else return datagram
+  expect datagram == signed(reply)
+  reply
+}
+
+// Signs in, asks a question, and returns the lines of the answer.
+fn ask(line: Str) -> List<Text> {
+  expect write_bytes("technician", "LOGIN {token}\n", 5s).bytes() == "OK 0\n"
+  reply = write_bytes("technician", "{line}\n", 5s).bytes().utf8_lossy()
+  close("technician")
+  reply.lines().map(each => "{each}")
 }
 
 test "acknowledged errors are added up by address, and survive a power failure" {
@@ -56,15 +79,15 @@ test "a report that can't be saved isn't acknowledged, and can be sent again" {
 test "a line that isn't a question closes the connection" {
   line = each("HELLO", "x".repeat(513))
   with_server(() => {
-    reply = write_bytes("technician", "{line}\nERRORS S\n", 5s)
-    expect reply.bytes() == "ERR malformed\n"
+    reply = write_bytes("technician", "LOGIN {token}\n{line}\nERRORS S\n", 5s)
+    expect reply.bytes() == "OK 0\nERR malformed\n"
     expect reply.is_closed()
   })
 }
 
 test "a shutdown is clean, and doesn't wait for an idle technician" {
   with_server(() => {
-    _ = ask("ERRORS S")
+    expect write_bytes("technician", "LOGIN {token}\n", 5s).bytes() == "OK 0\n"
     since = checkpoint()
     send_sigterm()
     expect since.exit_codes() == [0]
@@ -93,9 +116,9 @@ test "whatever fails, a report that's repeated until it's acknowledged is counte
 
     power_loss()
     start([])
-    expect ask("ERRORS S", "after") == counted_once
+    expect ask("ERRORS S") == counted_once
     expect tell(text, "once more") == "OK m b 1"
-    expect ask("ERRORS S", "after") == counted_once
+    expect ask("ERRORS S") == counted_once
   })
 }
 
@@ -105,5 +128,23 @@ test "a report from over five minutes in the future is refused" {
     expect tell("HOLDS m b 1 {now + 302} 0 S") == "REFUSED m b 1 future"
     expect tell("HOLDS m b 2 {now + 300} 1 S") == "OK m b 2"
     expect ask("MODULES") == ["OK 1", "S machine=m slot=1 errors=0"]
+  })
+}
+
+test "a report without the right signature is ignored" {
+  text = "HOLDS m b 1 1000 0 S"
+  forged = each(text, " {text}", signed(text, with_key: "another key"), "{signed(text)}2")
+  with_server(() => {
+    expect send_datagram(forged) == ""
+    expect ask("MODULES") == ["OK 0"]
+  })
+}
+
+test "a client without a token gets no answers" {
+  line = each("MODULES", "LOGIN ", "LOGIN {key}")
+  with_server(() => {
+    reply = write_bytes("stranger", "{line}\nMODULES\n", 5s)
+    expect reply.bytes() == "ERR denied\n"
+    expect reply.is_closed()
   })
 }

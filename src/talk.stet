@@ -1,6 +1,8 @@
 // Handles one technician's connection.
 import cores
 import net
+import server/auth_throttle
+import server/config
 import server/listener
 import ./queries
 import ./state { database }
@@ -9,7 +11,21 @@ const max_line_size = 512
 
 pub const options: listener.Options = listener.Options { idle_timeout: 10m, shutdown_timeout: 4s }
 
-pub fn handle_connection(edit connection: listener.Connection) {
+pub fn handle_connection(edit connection: listener.Connection, tokens: config.Tokens) {
+  connection.mark_idle()
+  line = connection.read_line(max_line_size).utf8_lossy()
+  token = line.strip_prefix("LOGIN ") else return connection.send("ERR denied\n")
+  match auth_throttle.verify_token_text(connection.socket, token, tokens) {
+    :invalid => connection.send("ERR denied\n")
+    :try_later => connection.send("ERR busy\n")
+    :valid(_) => {
+      connection.send("OK 0\n")
+      answer_questions(edit connection)
+    }
+  }
+}
+
+fn answer_questions(edit connection: listener.Connection) {
   loop {
     connection.mark_idle()  // A shutdown doesn't wait for a connection that is between requests.
     line = connection.read_line(max_line_size).utf8_lossy()
