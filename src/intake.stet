@@ -1,10 +1,11 @@
 // Takes the machines' reports over UDP, and acknowledges each once it's on disk.
+import error
 import net
 import tasks
 import server/rules
 import ./report { ReportId }
 import ./signing { Signer }
-import ./state { database }
+import ./state { ModuleFull, database }
 
 const max_datagram_size = 512
 
@@ -53,8 +54,13 @@ fn respond(text: Str) -> Text? {
   if received.time > Clock.now() + max_clock_lead { return "REFUSED {id} future" }
 
   database.change(rules.no_caller(), (state, _) => state.record(received)) catch e {
-    Log.line("can't save a report: {e}")
-    return "RETRY {id}"
+    match e {
+      ModuleFull(_) => return "REFUSED {id} full"
+      error.Error(failure) => {
+        Log.line("can't save a report: {failure}")
+        return "RETRY {id}"
+      }
+    }
   }
 
   "OK {id}"

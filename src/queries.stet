@@ -93,7 +93,8 @@ fn page_lines(state: State, budget: Size) -> List<Text> {
 fn trip_lines(state: State, budget: Size) -> List<Text> {
   var lines = List<Text>()
   for (serial, place) in state.whereabouts.installed() {
-    reason = repair.trip_reason(diagnose(state.spots(serial)).faults, budget) else continue
+    diagnosis = diagnose(state.spots(serial))
+    reason = repair.trip_reason(diagnosis.faults, budget, state.is_full(serial)) else continue
     lines.push("{serial} {place_text(place)} reason={reason.name}")
   }
 

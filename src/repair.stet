@@ -3,13 +3,15 @@ import ./faults { Fault, Region }
 import ./layout { Page, pages_per_row }
 
 // A column or a bank has a page in every row, so only a new module mends it. `budget` means that
-// the module's cells and rows take more pages than may be retired.
-pub type TripReason = bank | column | budget
+// the module's cells and rows take more pages than may be retired, and `full` that it has had
+// errors at so many addresses that the collector takes no more.
+pub type TripReason = bank | column | budget | full
 
-pub fn trip_reason(faults: [Fault], budget: Size) -> TripReason? {
+pub fn trip_reason(faults: [Fault], budget: Size, is_full: Bool = false) -> TripReason? {
   if faults.any(fault => fault.region is :bank(_)) { return :bank }
   if faults.any(fault => fault.region is :column(_, _)) { return :column }
-  if pages_needed(faults).size > budget { :budget } else { none }
+  if pages_needed(faults).size > budget { return :budget }
+  if is_full { :full } else { none }
 }
 
 // Returns the pages of every failing cell and row, or the most useful of them if they don't all

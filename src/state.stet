@@ -7,6 +7,9 @@ import ./report { CorrectedError, Report, Serial }
 import ./tally { Spot, Tally }
 import ./whereabouts { Whereabouts }
 
+// This keeps one dead module from using up the memory that the others need.
+const max_addresses_per_module = 100_000
+
 pub type State {
   // No machine is part of this key, so a module takes its errors with it when it moves.
   tallies: store.Table<(Serial, Address), Tally> = store.Table(),
@@ -34,9 +37,13 @@ pub State is saved_state.Stored {
   }
 }
 
+pub data ModuleFull {}
+
 // A report whose id has been recorded before changes nothing.
 pub fn State.record(edit self, report: Report) {
   if @receipts.has(report.id) { return }
+  if report.event is :error(serial, _) and @is_full(serial) { fail ModuleFull {} }
+
   @receipts.add(report.id)
   @whereabouts.note(report)
   if report.event is :error(serial, error) { @count_error(serial, error, report.time) }
@@ -48,6 +55,10 @@ fn State.count_error(edit self, serial: Serial, error: CorrectedError, time: Mom
   tally.reported += 1
   tally.suppressed += error.suppressed
   @tallies.put((serial, error.address), tally)
+}
+
+pub fn State.is_full(self, serial: Serial) -> Bool {
+  @tallies.count_under(serial) >= max_addresses_per_module
 }
 
 // Returns each address at which the module has had errors, in order.

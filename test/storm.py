@@ -1,0 +1,98 @@
+#!/usr/bin/env python3
+"""Storms the built collector until a module is full, kills it, and checks what it remembers."""
+import hmac
+import itertools
+import os
+import socket
+import subprocess
+import time
+
+KEY = "the-key-of-the-machines"
+TOKEN = "the-token-of-a-technician"
+ADDRESS = ("127.0.0.1", int(os.environ["PORT"]))
+MAX_ADDRESSES = 100_000
+WINDOW = 128
+
+
+def start():
+    address = "%s:%d" % ADDRESS
+    server = subprocess.Popen(
+        [os.environ["PROGRAM"], "--reports", address, "--listen", address],
+        env={**os.environ, "REPORT_KEY": KEY, "TOKENS": f"ann:{TOKEN}", "DATA": "data"},
+        stdout=subprocess.PIPE,
+    )
+    assert server.stdout.readline().startswith(b"listening")
+    return server
+
+
+def tell(errors, boot):
+    """Sends each error until it's acknowledged or refused, and returns the replies in order."""
+    unsent, waiting, replies = enumerate(errors), {}, {}
+    deadline = time.monotonic() + 300
+    with socket.socket(type=socket.SOCK_DGRAM) as udp:
+        udp.connect(ADDRESS)
+        udp.settimeout(0.5)
+        while len(replies) < len(errors):
+            assert time.monotonic() < deadline, "the collector stopped acknowledging reports"
+            for sequence, error in itertools.islice(unsent, WINDOW - len(waiting)):
+                text = f"ERROR dish {boot} {sequence} 1000 {error}".encode()
+                waiting[sequence] = hmac.digest(KEY.encode(), text, "sha256").hex().encode() + b" " + text
+                udp.send(waiting[sequence])
+            try:
+                _, verb, _, _, number, *reason = udp.recv(512).decode().split()
+            except socket.timeout:
+                for datagram in waiting.values():
+                    udp.send(datagram)
+                continue
+            if verb != "RETRY" and waiting.pop(int(number), None):
+                replies[int(number)] = " ".join([verb, *reason])
+    return [replies[sequence] for sequence in range(len(errors))]
+
+
+def ask(question):
+    with socket.create_connection(ADDRESS, timeout=60) as tcp, tcp.makefile() as lines:
+        tcp.sendall(f"LOGIN {TOKEN}\n{question}\n".encode())
+        assert lines.readline() == "OK 0\n"
+        status, count = lines.readline().split()
+        assert status == "OK", count
+        return [lines.readline().rstrip() for _ in range(int(count))]
+
+
+def fill_module():
+    # Two addresses to a row is the most faults that a module can have.
+    errors = [f"0 DEAD {i // 2 % 32} {i // 64} {i % 2} 9" for i in range(MAX_ADDRESSES)]
+    assert tell(errors, "first") == ["OK"] * MAX_ADDRESSES
+
+
+def check_full_module():
+    assert tell(["0 DEAD 0 0 0 9"], "first") == ["OK"], "a repeat is still acknowledged"
+    assert tell(["0 DEAD 0 0 5 0", "1 FINE 0 0 0 0"], "second") == ["REFUSED full", "OK"]
+
+    dead = "DEAD machine=dish slot=0"
+    assert ask("MODULES") == [f"{dead} errors=1000000", "FINE machine=dish slot=1 errors=1"]
+    assert ask("HISTORY DEAD")[0].endswith(" errors=1000000")
+    assert len(ask("FAULTS DEAD")) == MAX_ADDRESSES // 2 + 1
+    assert len(set(ask("ERRORS DEAD"))) == MAX_ADDRESSES
+    assert ask("PAGES 100000") == [f"{dead} pages=" + ",".join(map(str, range(100_000)))]
+    assert len(ask("PAGES 99999")[0].split(",")) == 99_998
+    assert ask("TRIPS 99999") == [f"{dead} reason=budget"]
+    assert ask("TRIPS 100000") == [f"{dead} reason=full"]
+
+
+def main():
+    server = start()
+    try:
+        fill_module()
+        server.kill()
+        server.wait()
+
+        server = start()
+        check_full_module()
+        server.terminate()
+        assert server.wait(20) == 0
+    finally:
+        server.kill()
+
+
+if __name__ == "__main__":
+    main()
