@@ -3,11 +3,12 @@ import ./layout { Address, Bank, Column, Row }
 import ./tally { Spot }
 
 // A region fails once it has this much evidence. Kinds are tried in this order, each on the errors
-// that the earlier ones left. Rows go before columns, since retiring a row needs no trip.
+// that the earlier ones left. Rows go first, since retiring a row needs no trip. Banks go before
+// columns, since a dying bank's errors line up in many columns by chance.
 pub table Kind | threshold: Int {
   row          | 3
-  column       | 5
   bank         | 32
+  column       | 5
   cell         | 2
 }
 
@@ -63,7 +64,7 @@ fn Kind.region_at(self, address: Address) -> Region {
 fn Kind.is_failing(self, spots: [Spot]) -> Bool {
   evidence = match self {
     :row | :column => spots.sum(spot => points(spot))
-    :bank => most_points_in_window(spots)
+    :bank => most_points_in_window(first_in_each_column(spots))
     :cell => spots.sum(spot => spot.tally.errors())
   }
 
@@ -76,8 +77,17 @@ fn points(spot: Spot) -> Int {
   if spot.tally.suppressed > 0 { 2 } else { 1 }
 }
 
-fn most_points_in_window(spots: [Spot]) -> Int {
-  by_age = spots.sorted_by(spot => spot.tally.first_seen)
+// Returns them oldest first. Counting only these keeps one bad column from passing for a bank.
+fn first_in_each_column(spots: [Spot]) -> List<Spot> {
+  var firsts = List<Spot>(), columns = Set<Column>()
+  for spot in spots.sorted_by(each => (each.tally.first_seen, each.address)) {
+    if columns.add(spot.address.column) { firsts.push(spot) }
+  }
+
+  firsts
+}
+
+fn most_points_in_window(by_age: [Spot]) -> Int {
   var oldest = 0, in_window = 0, most = 0
   for spot in by_age {
     in_window += points(spot)

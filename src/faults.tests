@@ -40,6 +40,11 @@ test "a bank takes 32 scattered addresses within a week" {
   expect failing(almost + [spot_at(1, 99, 99, first_seen: 168h + 1s)]) == []
 }
 
+test "a dying bank isn't taken for many columns, nor a long column for a bank" {
+  expect failing(List.filled_by(20_000, row => spot_at(1, row, row % 1024))) == [:bank(1)]
+  expect failing(List.filled_by(20_000, row => spot_at(1, row, 3))) == [:column(1, 3)]
+}
+
 test "a stray a day never adds up to a bank" {
   expect failing(List.filled_by(1000, day => spot_at(1, day, day, first_seen: 24h * day))) == []
 }
@@ -59,17 +64,17 @@ fn model_regions(spots: [Spot]) -> Map<Address, Region> {
   }
 
   outside_rows = spots.filter(spot => not found.has(spot.address))
-  for spot in outside_rows {
-    Address { bank, column, .. } = spot.address
-    line =
-      outside_rows.filter(other => other.address.bank == bank and other.address.column == column)
-    if model_points(line) >= 5 { found[spot.address] = :column(bank, column) }
+  for bank, in_bank in outside_rows.group_by(spot => spot.address.bank) {
+    if not model_has_bad_week(in_bank) { continue }
+    for spot in in_bank { found[spot.address] = :bank(bank) }
   }
 
-  outside_lines = spots.filter(spot => not found.has(spot.address))
-  for spot in outside_lines {
-    if model_has_bad_week(outside_lines.filter(other => other.address.bank == spot.address.bank)) {
-      found[spot.address] = :bank(spot.address.bank)
+  left = spots.filter(spot => not found.has(spot.address))
+  for spot in left {
+    Address { bank, column, .. } = spot.address
+    line = left.filter(other => other.address.bank == bank and other.address.column == column)
+    if model_points(line) >= 5 {
+      found[spot.address] = :column(bank, column)
     } else if spot.tally.reported + spot.tally.suppressed > 1 {
       found[spot.address] = :cell(spot.address)
     }
@@ -79,9 +84,14 @@ fn model_regions(spots: [Spot]) -> Map<Address, Region> {
 }
 
 fn model_has_bad_week(spots: [Spot]) -> Bool {
-  spots.any(first => {
+  firsts = spots.filter(spot => spots.all(other => {
+    other.address.column != spot.address.column
+      or (spot.tally.first_seen, spot.address.row) <= (other.tally.first_seen, other.address.row)
+  }))
+
+  firsts.any(first => {
     start = first.tally.first_seen
-    model_points(spots.filter(spot => start <= spot.tally.first_seen <= start + 168h)) >= 32
+    model_points(firsts.filter(spot => start <= spot.tally.first_seen <= start + 168h)) >= 32
   })
 }
 
