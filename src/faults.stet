@@ -32,8 +32,40 @@ pub fn Fault.errors(self) -> Int { @spots.sum(spot => spot.tally.errors()) }
 
 pub data Diagnosis { faults: List<Fault>, strays: List<Spot> }
 
+spec fn times_in(spots: [Spot], spot: Spot) -> Int {
+  spots.sum(each => if each == spot { 1 } else { 0 })
+}
+
+spec fn Diagnosis.times_placed(self, spot: Spot) -> Int {
+  @faults.sum(fault => times_in(fault.spots, spot)) + times_in(@strays, spot)
+}
+
+spec fn Region.contains(self, address: Address) -> Bool {
+  match self {
+    :row(bank, row) => address.bank == bank and address.row == row
+    :column(bank, column) => address.bank == bank and address.column == column
+    :bank(bank) => address.bank == bank
+    :cell(cell) => address == cell
+  }
+}
+
+// A fault's errors all lie in its region, and those of a row or a column have several addresses.
+spec fn Fault.is_sound(self) -> Bool {
+  (every spot in @spots { @region.contains(spot.address) })
+    and if @region is :row(_, _) | :column(_, _) {
+      any spot in @spots { spot.address != @spots[0].address }
+    }
+}
+
 // Takes one spot for each address.
-pub fn diagnose(take spots: List<Spot>) -> Diagnosis {
+pub fn diagnose(spots: [Spot]) -> Diagnosis {
+  // No error is dropped, made up or put in two places.
+  claim every spot: Spot { result.times_placed(spot) == times_in(spots, spot) }
+  claim every fault in result.faults { fault.is_sound() }
+
+  // An address that has had several errors is never dismissed as a stray.
+  claim every spot in result.strays { spot.tally.reported + spot.tally.suppressed <= 1 }
+
   var diagnosis = Diagnosis { faults: [], strays: spots }
   for kind in Kind.all { diagnosis.find_faults(kind) }
   diagnosis
@@ -41,13 +73,42 @@ pub fn diagnose(take spots: List<Spot>) -> Diagnosis {
 
 // Makes a fault of each group of strays that shows a region of this kind to be failing.
 fn Diagnosis.find_faults(edit self, kind: Kind) {
-  groups = @strays.group_by(spot => kind.region_at(spot.address))
+  proved require every fault in @faults { fault.is_sound() }
+  claim every fault in @faults { fault.is_sound() }
+  claim every spot: Spot { @times_placed(spot) == (old self).times_placed(spot) }
+  claim if kind is :cell {
+    every spot in @strays { spot.tally.errors() <= 1 }
+  }
+
+  by_region = @strays.group_by(spot => kind.region_at(spot.address))
+  groups = by_region.entry_list()
+  prove every spot: Spot {
+    groups.sum(group => times_in(group.value, spot)) == times_in(@strays, spot)
+  } by {
+    sum_by_groups(
+      @strays,
+      each => kind.region_at(each.address),
+      by_region,
+      each => if each == spot { 1 } else { 0 },
+    )
+  }
+
   @strays = []
-  for region, spots in groups {
-    if kind.is_failing(spots) {
-      @faults.push(Fault { region, spots })
+  for at, group in groups {
+    invariant every fault in @faults { fault.is_sound() }
+    invariant if kind is :cell {
+      every spot in @strays { spot.tally.reported + spot.tally.suppressed <= 1 }
+    }
+
+    invariant every spot: Spot {
+      @times_placed(spot) + groups[at..].sum(later => times_in(later.value, spot))
+        == (old self).times_placed(spot)
+    }
+
+    if kind.is_failing(group.value) {
+      @faults.push(Fault { region: group.key, spots: group.value })
     } else {
-      @strays.extend(spots)
+      @strays.extend(group.value)
     }
   }
 }
@@ -62,13 +123,16 @@ fn Kind.region_at(self, address: Address) -> Region {
 }
 
 fn Kind.is_failing(self, spots: [Spot]) -> Bool {
-  evidence = match self {
-    :row | :column => spots.sum(spot => points(spot))
-    :bank => most_points_in_window(first_in_each_column(spots))
-    :cell => spots.sum(spot => spot.tally.errors())
+  match self {
+    :row | :column => has_several_addresses(spots) and spots.sum(points) >= @threshold
+    :bank => most_points_in_window(first_in_each_column(spots)) >= @threshold
+    :cell => spots.any(spot => spot.tally.errors() >= @threshold)
   }
+}
 
-  evidence >= @threshold
+// One address never makes a row or a column, however the thresholds are tuned.
+fn has_several_addresses(spots: [Spot]) -> Bool {
+  spots.any(spot => spot.address != spots[0].address)
 }
 
 // How much an address says about the region around it, which repeats don't add to. One that was

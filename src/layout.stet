@@ -23,6 +23,11 @@ pub fn Address.page(self) -> Page {
 }
 
 pub fn pages_of_row(bank: Bank, row: Row) -> List<Page> {
+  // These pages hold all of the row, and nothing else.
+  claim every address: Address {
+    result.has(address.page()) == (address.bank == bank and address.row == row)
+  }
+
   [Address { bank, row, column: 0 }.page(), Address { bank, row, column: columns_per_page }.page()]
 }
 

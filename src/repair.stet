@@ -1,6 +1,6 @@
 // Picks the smallest useful repair for one module: nothing, some retired pages, or a trip.
 import ./faults { Fault, Region }
-import ./layout { Page, pages_per_row }
+import ./layout { Address, Page, pages_per_row }
 
 // A column or a bank has a page in every row, so only a new module mends it. `budget` means that
 // the module's cells and rows take more pages than may be retired, and `full` that it has had
@@ -8,6 +8,11 @@ import ./layout { Page, pages_per_row }
 pub type TripReason = bank | column | budget | full
 
 pub fn trip_reason(faults: [Fault], budget: Size, is_full: Bool = false) -> TripReason? {
+  claim (result is none)
+    == (not is_full
+      and pages_needed(faults).size <= budget
+      and every fault in faults { fault.region is :cell(_) | :row(_, _) })
+
   if faults.any(fault => fault.region is :bank(_)) { return :bank }
   if faults.any(fault => fault.region is :column(_, _)) { return :column }
   if pages_needed(faults).size > budget { return :budget }
@@ -17,17 +22,51 @@ pub fn trip_reason(faults: [Fault], budget: Size, is_full: Bool = false) -> Trip
 // Returns the pages of every failing cell and row, or the most useful of them if they don't all
 // fit.
 pub fn pages_to_retire(faults: [Fault], budget: Size) -> List<Page> {
-  needed = pages_needed(faults)
-  if needed.size <= budget { return needed.keys() }
+  claim result.size <= budget
+  claim every page in result { is_faulty(faults, page) }
 
-  rows = candidates(faults.filter(fault => fault.region is :row(_, _)))
-  cells = candidates(faults.filter(fault => fault.region is :cell(_)))
+  // Unless there's a trip, every faulty page is retired.
+  claim every page: Page {
+    if trip_reason(faults, budget) is none and is_faulty(faults, page) { result.has(page) }
+  }
+
+  needed = pages_needed(faults)
+  if needed.size <= budget { needed.keys() } else { most_useful_pages(faults, budget) }
+}
+
+spec fn is_faulty(faults: [Fault], page: Page) -> Bool {
+  any fault in faults { pages_of(fault.region).has(page) }
+}
+
+fn most_useful_pages(faults: [Fault], budget: Size) -> List<Page> {
+  claim result.size <= budget
+  claim every page in result { is_faulty(faults, page) }
+
+  rows = candidates(faults, pages_per_row)
+  cells = candidates(faults, 1)
   row_count = best_row_count(rows, cells, budget)
-  chosen = rows.first_items(row_count) + cells.first_items(budget - row_count * pages_per_row)
-  chosen.flat_map(candidate => candidate.pages)
+
+  var pages = List<Page>()
+  for candidate in rows.first_items(row_count) + cells {
+    invariant pages.size <= budget
+    invariant every page in pages { is_faulty(faults, page) }
+
+    if pages.size + candidate.pages.size > budget { break }
+    pages.extend(candidate.pages)
+  }
+
+  pages
 }
 
 fn pages_of(region: Region) -> List<Page> {
+  claim every address: Address {
+    result.has(address.page()) == match region {
+      :cell(cell) => address.page() == cell.page()
+      :row(bank, row) => address.bank == bank and address.row == row
+      else => false
+    }
+  }
+
   match region {
     :cell(address) => [address.page()]
     :row(bank, row) => layout.pages_of_row(bank, row)
@@ -36,18 +75,34 @@ fn pages_of(region: Region) -> List<Page> {
 }
 
 fn pages_needed(faults: [Fault]) -> Set<Page> {
+  claim every page: Page { result.has(page) == is_faulty(faults, page) }
+
   Set.of(faults.flat_map(fault => pages_of(fault.region)))
 }
 
 // Pages that are retired together or not at all, and how many errors their faults have had.
 data Candidate { pages: List<Page>, errors: Int }
 
-// Returns those with the most errors first. Cells that share a page make one candidate.
-fn candidates(faults: [Fault]) -> List<Candidate> {
-  faults
-    .group_by(fault => pages_of(fault.region))
-    .map((pages, group) => Candidate { pages, errors: group.sum(fault => fault.errors()) })
-    .sorted_by(candidate => -candidate.errors)
+// Returns those that have `size` pages, with the most errors first. Cells that share a page make
+// one candidate.
+fn candidates(faults: [Fault], size: Size) -> List<Candidate> {
+  claim every candidate in result {
+    every page in candidate.pages { is_faulty(faults, page) }
+  }
+
+  var found = List<Candidate>()
+  for pages, group in faults.group_by(fault => pages_of(fault.region)) {
+    invariant every candidate in found {
+      every page in candidate.pages { is_faulty(faults, page) }
+    }
+
+    prove faults.has(group[0]) and pages_of(group[0].region) == pages
+    if pages.size == size {
+      found.push(Candidate { pages, errors: group.sum(fault => fault.errors()) })
+    }
+  }
+
+  found.sorted_by(candidate => -candidate.errors)
 }
 
 // Tries each way to split the budget between the worst rows and the worst cells, and returns the

@@ -37,10 +37,26 @@ pub State is saved_state.Stored {
   }
 }
 
+spec fn State.errors_at(self, key: (Serial, Address)) -> Int {
+  if @tallies.row(key) is some(tally) { tally.reported + tally.suppressed } else { 0 }
+}
+
 pub data ModuleFull {}
 
 // A report whose id has been recorded before changes nothing.
 pub fn State.record(edit self, report: Report) {
+  // An error is added under its module's serial, whichever machine sent it. No other count changes.
+  claim every key: (Serial, Address) {
+    if succeeds
+        and not (old @receipts).has(report.id)
+        and report.event is :error(serial, error)
+        and key == (serial, error.address) {
+      @errors_at(key) == (old self).errors_at(key) + 1 + error.suppressed
+    } else {
+      @errors_at(key) == (old self).errors_at(key)
+    }
+  }
+
   if @receipts.has(report.id) { return }
   if report.event is :error(serial, _) and @is_full(serial) { fail ModuleFull {} }
 
