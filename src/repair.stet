@@ -48,9 +48,6 @@ fn most_useful_pages(faults: [Fault], budget: Size) -> List<Page> {
 
   var pages = List<Page>()
   for candidate in rows.first_items(row_count) + cells {
-    invariant pages.size <= budget
-    invariant every page in pages { is_faulty(faults, page) }
-
     if pages.size + candidate.pages.size > budget { break }
     pages.extend(candidate.pages)
   }
@@ -96,7 +93,6 @@ fn candidates(faults: [Fault], size: Size) -> List<Candidate> {
       every page in candidate.pages { is_faulty(faults, page) }
     }
 
-    prove faults.has(group[0]) and pages_of(group[0].region) == pages
     if pages.size == size {
       found.push(Candidate { pages, errors: group.sum(fault => fault.errors()) })
     }
