@@ -1,5 +1,5 @@
 // Records reports that are written without their boot and sequence number.
-fn state_after(reports: [Str]) -> State {
+fn state_after(reports: [Text]) -> State {
   var state = State.new()
   for sequence, text in reports {
     words = text.words().list()
@@ -82,4 +82,14 @@ test "a module that has been replaced needs no repair" {
 
 test "a budget is a count" {
   expect parse(each("PAGES", "PAGES -1", "TRIPS x", "TRIPS 1 2")) is none
+}
+
+test "failing banks and columns are listed, and justify trips" {
+  bank = List.filled_by(16, i => "ERROR m 1 0 B 4 {i} {i} 10")
+  column = List.filled_by(5, row => "ERROR m 1 1 C 6 {row} 7 0")
+  state = state_after(bank + column)
+  expect ask(state, "FAULTS B")[1] == "bank bank=4 addresses=16 reported=16 suppressed=160"
+  expect ask(state, "FAULTS C")[1] == "column bank=6 column=7 addresses=5 reported=5 suppressed=0"
+  expect ask(state, "TRIPS 1000")
+    == ["OK 2", "B machine=m slot=0 reason=bank", "C machine=m slot=1 reason=column"]
 }
