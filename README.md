@@ -1,3 +1,88 @@
 # Patterns in Memory Errors
 
-A collector of corrected memory errors. SPEC.md says what it's for, and NOTES.md has its rules.
+A collector of corrected memory errors. Machines report errors over UDP. The collector saves them, tells stray flips from failing cells, rows, columns and banks, and answers technicians over TCP: which pages to retire, and which modules justify a trip to the site.
+
+## Try it
+`stet build` writes the program to tmp/main. Then, in bash:
+
+    export REPORT_KEY=$(openssl rand -hex 16) TOKEN=$(openssl rand -hex 16)
+    TOKENS=ann:$TOKEN tmp/main --reports 127.0.0.1:9700 --listen 127.0.0.1:9701 &
+    sleep 1
+
+    report() {
+      signature=$(printf %s "$*" | openssl dgst -sha256 -hmac "$REPORT_KEY" -r | cut -c-64)
+      printf %s "$signature $*" > /dev/udp/127.0.0.1/9700
+    }
+    report ERROR east boot1 1 1700000000 0 SN42 1 2 3 0
+    report ERROR east boot1 2 1700000060 0 SN42 9 777 5 0
+    report ERROR west boot1 1 1700090000 7 SN42 1 2 600 250
+    sleep 1
+
+    exec 3<> /dev/tcp/127.0.0.1/9701
+    printf '%s\n' "LOGIN $TOKEN" 'FAULTS SN42' 'PAGES 64' 'TRIPS 64' >&3
+    head -n 7 <&3
+    kill $!
+
+The module has moved from east to west, and its errors there complete a failing row. Retiring two pages saves a trip:
+
+    OK 0
+    OK 2
+    row bank=1 row=2 addresses=2 reported=2 suppressed=250
+    strays addresses=1 reported=1 suppressed=0
+    OK 1
+    SN42 machine=west slot=7 pages=130,131
+    OK 0
+
+REPORT_KEY is shared by the machines, and needs 16 bytes or more. TOKENS has a `name:token` for each technician, with commas between them. The data goes in the folder that DATA names, or else in data/. Nothing is encrypted, so keep both ports on a private network.
+
+## The layout
+A module has 32 banks of 131,072 rows of 1,024 columns, all counted from 0. A row fills two pages of 4 KiB. Within its module, an address is in page `(row * 32 + bank) * 2 + column / 512`.
+
+## Reports
+A datagram has at most 512 bytes: the HMAC-SHA-256 of its text under REPORT_KEY, in hex, then a space and one of these texts.
+
+    ERROR machine boot sequence time slot serial bank row column suppressed
+    HOLDS machine boot sequence time slot serial
+    EMPTY machine boot sequence time slot
+
+- `machine`, `boot` and `serial` have 1 to 64 letters, digits, `-`, `_` or `.`. `time` is in Unix seconds, and `slot` is from 0 to 255.
+- `machine boot sequence` is the report's id. A machine picks a new `boot` whenever its reporter starts, and numbers its reports consecutively from there.
+- `suppressed` is how many of the module's errors went unreported since its last report, up to 4,294,967,295.
+- A machine sends HOLDS or EMPTY for each slot when it starts. That's how the collector learns that a quiet module has moved, or that a bad one is gone.
+
+The reply is signed in the same way. `OK id` means that the report is on disk. After `RETRY id` or silence, send it again, since a repeat is counted once. `REFUSED id why` means give up: it's `malformed`, it's dated over five minutes in the `future`, or the module is `full`, having had errors at 100,000 addresses. A datagram without a good signature, verb and id gets no reply.
+
+## Faults
+An address with errors is worth one point, however often it repeats. It's worth two if it was seen in a storm (`suppressed` wasn't 0), since its neighbors' reports may have been suppressed. Each kind below takes its errors from those that the kinds above it left.
+
+| Kind | Evidence | Repair |
+|-|-|-|
+| row | 3 points in one row of a bank | retire 2 pages |
+| bank | 32 points that first appeared within 7 days, counting only the earliest address in each column | a trip |
+| column | 5 points in one column of a bank | a trip |
+| cell | 2 errors at one address, including suppressed ones | retire 1 page |
+| stray | whatever is left | none |
+
+## Questions
+Send one to a line, beginning with `LOGIN token`. An answer is `OK n` and then n lines. Or it's `ERR unknown-module` or `ERR busy`, or else `ERR denied` or `ERR malformed`, which close the connection.
+
+| Question | A line for each |
+|-|-|
+| `PAGES budget` | installed module with pages to retire, and those pages. `budget` is the most for each module. If they don't all fit, it picks the whole faults that cover the most errors |
+| `TRIPS budget` | installed module to replace, because of a `bank`, a `column`, more faulty pages than the `budget`, or being `full` |
+| `MODULES` | module, with its place or `removed`, and its count of errors |
+| `FAULTS serial` | fault, and a last line for the strays |
+| `ERRORS serial` | address with errors, and the kind that it belongs to |
+| `HISTORY serial` | place that the module has been, oldest first |
+
+## What's proved, and what's tested
+Proved, about the functions that count, diagnose and plan:
+- A failing row or column has errors at two addresses or more, and a fault's errors all lie within it.
+- Each error that's diagnosed ends up in exactly one fault or in the strays. An address with repeated errors is never a stray.
+- A new report that's accepted adds its errors under its module's serial, whichever machine sent it, and changes no other address's count. A refused report, or one that's recognized as a repeat, adds none. Recognizing repeats is only tested.
+- The pages to retire never exceed the budget, and each belongs to a failing cell or row.
+- A module justifies a trip exactly when it has a failing bank or column, has more faulty pages than the budget, or is full. Otherwise all of its faulty pages are listed.
+
+Checked at every save: no address's count goes down, and as many errors go into histories as are counted at addresses.
+
+Only tested: that faults are found at the thresholds above (against a slow model), that a tight budget is spent best (against every subset), where modules are, reading their errors back, parsing and printing, signatures and sign-in, and that acknowledged reports survive crashes and power failures.
