@@ -56,10 +56,8 @@ fn respond(text: Str) -> Text? {
   database.change(rules.no_caller(), (state, _) => state.record(received)) catch e {
     match e {
       ModuleFull(_) => return "REFUSED {id} full"
-      error.Error(failure) => {
-        Log.line("can't save a report: {failure}")
-        return "RETRY {id}"
-      }
+      // The store logs why it can't save. A line for each report would flood the log in a storm.
+      error.Error(_) => return "RETRY {id}"
     }
   }
 
