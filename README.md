@@ -35,6 +35,8 @@ The module has moved from east to west, and its errors there complete a failing 
 
 REPORT_KEY is shared by the machines, and needs 16 bytes or more. TOKENS has a `name:token` for each technician, with commas between them. The data goes in the folder that DATA names, or else in data/. Nothing is encrypted, so keep both ports on a private network.
 
+Each address with errors takes about 50 bytes of memory, and a question about a full module takes some 60 MB while it runs. A question that runs out of memory loses its connection.
+
 ## The layout
 A module has 32 banks of 131,072 rows of 1,024 columns, all counted from 0. A row fills two pages of 4 KiB. Within its module, an address is in page `(row * 32 + bank) * 2 + column / 512`.
 
