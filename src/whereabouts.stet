@@ -32,9 +32,77 @@ pub type Whereabouts {
 
 pub Whereabouts is store.Tables
 
-pub fn Whereabouts.new() -> Whereabouts { Whereabouts {} }
+spec fn place_in(report: Report) -> Place {
+  Place { machine: report.id.machine, slot: report.slot }
+}
+
+spec fn stamp_of(report: Report) -> Stamp { Stamp { time: report.time, id: report.id } }
+
+spec fn names(report: Report, serial: Serial) -> Bool {
+  report.event is :error(named, _) | :holds(named) and named == serial
+}
+
+// Whether no later report is about the same slot or this module.
+spec fn is_last_word(report: Report, serial: Serial, reports: [Report]) -> Bool {
+  every other in reports {
+    if names(other, serial) or place_in(other) == place_in(report) {
+      other.time < report.time or (other.time == report.time and other.id <= report.id)
+    }
+  }
+}
+
+// Whether it holds the latest of these reports for each place and for each module, and no others.
+spec fn Whereabouts.reflects(self, reports: [Report]) -> Bool {
+  (every place: Place { is_latest_at(place, @latest_of_place.row(place), reports) })
+    and every serial: Serial { is_latest_of(serial, @latest_of_module.row(serial), reports) }
+}
+
+spec fn is_latest_at(place: Place, latest: Stamp?, reports: [Report]) -> Bool {
+  stamp = latest else return every report in reports { place_in(report) != place }
+  (any report in reports { place_in(report) == place and stamp_of(report) == stamp })
+    and every report in reports {
+      if place_in(report) == place { stamp_of(report) <= stamp }
+    }
+}
+
+spec fn is_latest_of(serial: Serial, latest: Sighting?, reports: [Report]) -> Bool {
+  seen = latest else return every report in reports { not names(report, serial) }
+  (any report in reports {
+    names(report, serial) and place_in(report) == seen.place and stamp_of(report) == seen.stamp
+  })
+    and every report in reports {
+      if names(report, serial) { stamp_of(report) <= seen.stamp }
+    }
+}
+
+spec fn Stay.extends(self, so_far: Stay?, report: Report) -> Bool {
+  @first == min(report.time, so_far?.first else report.time)
+    and @last == max(report.time, so_far?.last else report.time)
+    and @errors
+      == (so_far?.errors else 0)
+        + (if report.event is :error(_, error) { 1 + error.suppressed } else { 0 })
+}
+
+pub fn Whereabouts.new() -> Whereabouts {
+  claim result.reflects([])
+
+  Whereabouts {}
+}
 
 pub fn Whereabouts.note(edit self, report: Report) {
+  claim every earlier: List<Report> {
+    if (old self).reflects(earlier) { @reflects(earlier + [report]) }
+  }
+
+  // Only the reported module's stay in that place and boot changes. It takes in the report.
+  claim every key: (Serial, Place, Name) {
+    if names(report, key.0) and key.1 == place_in(report) and key.2 == report.id.boot {
+      @stays.row(key) is some(stay) and stay.extends((old @stays).row(key), report)
+    } else {
+      @stays.row(key) == (old @stays).row(key)
+    }
+  }
+
   place = Place { machine: report.id.machine, slot: report.slot }
   stamp = Stamp { time: report.time, id: report.id }
   if stamp.supersedes(@latest_of_place.get(place)) { @latest_of_place.put(place, stamp) }
@@ -57,11 +125,27 @@ pub fn Whereabouts.knows(self, serial: Serial) -> Bool { @latest_of_module.has(s
 
 // A module is where it was last seen, unless that slot has since been emptied or refilled.
 pub fn Whereabouts.place_of(self, serial: Serial) -> Place? {
+  // This depends only on which reports were noted, and not on their order.
+  claim every reports: List<Report>, place: Place {
+    if @reflects(reports) and reports.all_distinct(report => report.id) {
+      (result == place) == any report in reports {
+        names(report, serial)
+          and place_in(report) == place
+          and is_last_word(report, serial, reports)
+      }
+    }
+  }
+
   sighting = try @latest_of_module.get(serial)
   if @latest_of_place.get(sighting.place) == sighting.stamp { sighting.place } else { none }
 }
 
 pub fn Whereabouts.installed(self) -> List<(Serial, Place)> {
+  claim every (serial, place) in result { @place_of(serial) == place }
+  claim every serial: Serial {
+    if @place_of(serial) is some(place) { result.has((serial, place)) }
+  }
+
   @serials().filter_map(serial => @place_of(serial).map(place => (serial, place)))
 }
 
