@@ -3,7 +3,7 @@ import server/saved_state
 import server/store
 import ./layout { Address }
 import ./receipts { Receipts }
-import ./report { CorrectedError, Report, Serial }
+import ./report { CorrectedError, Report, ReportId, Serial }
 import ./tally { Spot, Tally }
 import ./whereabouts { Whereabouts }
 
@@ -21,7 +21,12 @@ pub State is store.Tables
 
 pub const database = saved_state.Database<State>.new()
 
-pub fn State.new() -> State { State {} }
+pub fn State.new() -> State {
+  claim result.receipts.is_valid() and result.whereabouts.reflects([])
+  claim every id: ReportId { not result.receipts.covers(id) }
+
+  State {}
+}
 
 pub State is saved_state.Stored {
   fn rules(before: State, after: State, edit tx: saved_state.Tx) {
@@ -29,17 +34,30 @@ pub State is saved_state.Stored {
       (earlier?.errors() else 0) <= (later?.errors() else 0)
     })
 
-    tx.guard_rule("no error is forgotten", only_grows)
+    kept_errors = tx.keeps_rule("no error is forgotten", only_grows)
+    proved require kept_errors
 
     by_address = after.tallies.total_change(before.tallies, tally => tally.errors())
     by_stay = after.whereabouts.stays.total_change(before.whereabouts.stays, stay => stay.errors)
-    tx.guard_rule("every error is in a history", by_address == by_stay)
+    kept_histories = tx.keeps_rule("every error is in a history", by_address == by_stay)
+    proved require kept_histories
+
+    // No id is ever forgotten, so a repeat is recognized however late it comes.
+    if not tx.skips_proof {
+      proved require if before.receipts.is_valid() {
+        after.receipts.is_valid() and every id: ReportId {
+          if before.receipts.covers(id) { after.receipts.covers(id) }
+        }
+      }
+    }
   }
 }
 
 spec fn State.errors_at(self, key: (Serial, Address)) -> Int {
   if @tallies.row(key) is some(tally) { tally.reported + tally.suppressed } else { 0 }
 }
+
+spec fn State.address_count(self, serial: Serial) -> Int { @tallies.count_in(:under(serial)) }
 
 pub data ModuleFull {}
 
@@ -54,6 +72,33 @@ pub fn State.record(edit self, report: Report) {
       @errors_at(key) == (old self).errors_at(key) + 1 + error.suppressed
     } else {
       @errors_at(key) == (old self).errors_at(key)
+    }
+  }
+
+  // Only a new error in a full module is refused.
+  claim if (old @receipts).is_valid() {
+    fails
+      == (not (old @receipts).covers(report.id)
+        and report.event is :error(serial, _)
+        and (old self).address_count(serial) >= 100_000)
+  }
+
+  // A repeat or a refused report changes nothing, so it doesn't move a module either.
+  claim if fails or ((old @receipts).is_valid() and (old @receipts).covers(report.id)) {
+    identical(self, old self)
+  }
+
+  // From now on this id is a repeat. That's so of no other, unless it was already.
+  claim if succeeds and (old @receipts).is_valid() {
+    @receipts.is_valid() and every id: ReportId {
+      @receipts.covers(id) == (id == report.id or (old @receipts).covers(id))
+    }
+  }
+
+  // A new report has its say in where modules are.
+  claim if succeeds and not (old @receipts).has(report.id) {
+    every earlier: List<Report> {
+      if (old @whereabouts).reflects(earlier) { @whereabouts.reflects(earlier + [report]) }
     }
   }
 
@@ -74,6 +119,8 @@ fn State.count_error(edit self, serial: Serial, error: CorrectedError, time: Mom
 }
 
 pub fn State.is_full(self, serial: Serial) -> Bool {
+  claim result == (@address_count(serial) >= 100_000)
+
   @tallies.count_under(serial) >= max_addresses_per_module
 }
 

@@ -1,3 +1,5 @@
+import ./whereabouts { Place }
+
 // Returns whether the store's rules allow this edit of a State that has one error.
 fn is_allowed(make_edit: fn(edit State)) -> Bool {
   var before = State.new()
@@ -32,4 +34,55 @@ test "an address dates from its earliest error, whenever that report arrives" {
   }
 
   expect state.spots("S")[0].tally.first_seen == Moment.from_seconds(10)
+}
+
+test "a report that reuses an id is ignored, whatever it says" {
+  var state = State.new()
+  state.record(report.parse("ERROR m b 1 0 0 S 1 2 3 0"))
+  state.record(
+    report.parse(
+      each("ERROR m b 1 9 7 S 1 2 4 5", "HOLDS m b 1 9 7 S", "HOLDS m b 1 9 0 T", "EMPTY m b 1 9 0")
+    )
+  )
+  expect state.spots("S") == [Spot { address: its_address, tally: one_error }]
+  expect state.whereabouts.installed() == [("S", Place { machine: "m", slot: 0 })]
+}
+
+// S is in slot 0 of m, where a report of an error at 1 2 3 has just filled it.
+fn with_full_module() -> State {
+  var state = State.new()
+  for row in 0..99_999 {
+    state.tallies.put(("S", Address { bank: 0, row, column: 0 }), one_error)
+  }
+
+  expect not state.is_full("S")
+
+  state.record(report.parse("ERROR m b 1 10 0 S 1 2 3 0"))
+  expect state.is_full("S")
+  state
+}
+
+test "a full module takes no error, even at a known address, and a refusal leaves no trace" {
+  var state = with_full_module()
+  spots = state.spots("S")
+  history = state.whereabouts.history("S")
+  for address in ["1 2 3", "1 2 4"] {
+    refused = report.parse("ERROR west b 1 20 7 S {address} 0")
+    expect state.record(refused) fails ModuleFull {}
+    expect not state.receipts.has(refused.id)
+  }
+
+  expect state.spots("S") == spots
+  expect state.whereabouts.history("S") == history
+  expect state.whereabouts.place_of("S") == Place { machine: "m", slot: 0 }
+}
+
+test "a full module can still be moved and removed, and stays full" {
+  var state = with_full_module()
+  state.record(report.parse("HOLDS west b 1 20 7 S"))
+  expect state.whereabouts.place_of("S") == Place { machine: "west", slot: 7 }
+
+  state.record(report.parse(each("EMPTY west b 2 30 7", "ERROR west b 2 30 7 S2 1 2 3 0")))
+  expect state.whereabouts.place_of("S") is none
+  expect state.is_full("S")
 }

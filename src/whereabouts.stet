@@ -52,7 +52,7 @@ spec fn is_last_word(report: Report, serial: Serial, reports: [Report]) -> Bool 
 }
 
 // Whether it holds the latest of these reports for each place and for each module, and no others.
-spec fn Whereabouts.reflects(self, reports: [Report]) -> Bool {
+pub spec fn Whereabouts.reflects(self, reports: [Report]) -> Bool {
   (every place: Place { is_latest_at(place, @latest_of_place.row(place), reports) })
     and every serial: Serial { is_latest_of(serial, @latest_of_module.row(serial), reports) }
 }

@@ -25,17 +25,17 @@ def start():
     return server
 
 
-def tell(errors, boot):
-    """Sends each error until it's acknowledged or refused, and returns the replies in order."""
-    unsent, waiting, replies = enumerate(errors), {}, {}
+def tell(bodies, boot, kind="ERROR", seconds=1000):
+    """Sends each report until it's acknowledged or refused, and returns the replies in order."""
+    unsent, waiting, replies = enumerate(bodies), {}, {}
     deadline = time.monotonic() + 300
     with socket.socket(type=socket.SOCK_DGRAM) as udp:
         udp.connect(ADDRESS)
         udp.settimeout(0.5)
-        while len(replies) < len(errors):
+        while len(replies) < len(bodies):
             assert time.monotonic() < deadline, "the collector stopped acknowledging reports"
-            for sequence, error in itertools.islice(unsent, WINDOW - len(waiting)):
-                text = f"ERROR dish {boot} {sequence} 1000 {error}".encode()
+            for sequence, body in itertools.islice(unsent, WINDOW - len(waiting)):
+                text = f"{kind} dish {boot} {sequence} {seconds} {body}".encode()
                 waiting[sequence] = hmac.digest(KEY.encode(), text, "sha256").hex().encode() + b" " + text
                 udp.send(waiting[sequence])
             try:
@@ -46,7 +46,7 @@ def tell(errors, boot):
                 continue
             if verb != "RETRY" and waiting.pop(int(number), None):
                 replies[int(number)] = " ".join([verb, *reason])
-    return [replies[sequence] for sequence in range(len(errors))]
+    return [replies[sequence] for sequence in range(len(bodies))]
 
 
 def ask(question):
@@ -67,6 +67,7 @@ def fill_module():
 def check_full_module():
     assert tell(["0 DEAD 0 0 0 9"], "first") == ["OK"], "a repeat is still acknowledged"
     assert tell(["0 DEAD 0 0 5 0", "1 FINE 0 0 0 0"], "second") == ["REFUSED full", "OK"]
+    assert tell(["5 DEAD 0 0 0 0"], "third") == ["REFUSED full"], "a known address is refused too"
 
     dead = "DEAD machine=dish slot=0"
     assert ask("MODULES") == [f"{dead} errors=1000000", "FINE machine=dish slot=1 errors=1"]
@@ -79,6 +80,15 @@ def check_full_module():
     assert ask("TRIPS 100000") == [f"{dead} reason=full"]
 
 
+def move_and_remove_full_module():
+    assert tell(["7 DEAD"], "fourth", "HOLDS", seconds=2000) == ["OK"]
+    assert ask("TRIPS 100000") == ["DEAD machine=dish slot=7 reason=full"]
+
+    assert tell(["7"], "fifth", "EMPTY", seconds=3000) == ["OK"]
+    assert ask("MODULES")[0] == "DEAD removed errors=1000000"
+    assert ask("TRIPS 100000") == ask("PAGES 100000") == []
+
+
 def main():
     server = start()
     try:
@@ -88,6 +98,7 @@ def main():
 
         server = start()
         check_full_module()
+        move_and_remove_full_module()
         server.terminate()
         assert server.wait(20) == 0
     finally:
