@@ -126,5 +126,26 @@ pub fn State.is_full(self, serial: Serial) -> Bool {
 
 // Returns each address at which the module has had errors, in order.
 pub fn State.spots(self, serial: Serial) -> List<Spot> {
-  @tallies.all().under(serial).map(row => Spot { address: row.key().1, tally: row.value() })
+  claim every spot in result { @tallies.row((serial, spot.address)) == spot.tally }
+  claim every address: Address {
+    if @tallies.row((serial, address)) is some(tally) { result.has(Spot { address, tally }) }
+  }
+
+  claim result.all_distinct(spot => spot.address)
+
+  var spots = List<Spot>()
+  for row in @tallies.all().under(serial) {
+    invariant spots.all_distinct(spot => spot.address)
+    invariant every address: Address {
+      if @tallies.row((serial, address)) is some(tally) {
+        spots.has(Spot { address, tally }) or _rest.rows_left().get((serial, address)) is not none
+      }
+    }
+
+    invariant every spot in spots { _rest.rows_left().get((serial, spot.address)) is none }
+
+    spots.push(Spot { address: row.key().1, tally: row.value() })
+  }
+
+  spots
 }
