@@ -51,7 +51,12 @@ fn respond(text: Str) -> Text? {
   }
 
   id = id_text(received.id)
-  if received.time > Clock.now() + max_clock_lead { return "REFUSED {id} future" }
+
+  // A repeat is never refused, even if our clock has been set back, since it has been counted.
+  if received.time > Clock.now() + max_clock_lead
+      and not database.state().has_recorded(received.id) {
+    return "REFUSED {id} future"
+  }
 
   database.change(rules.no_caller(), (state, _) => state.record(received)) catch e {
     match e {

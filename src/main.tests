@@ -3,7 +3,8 @@ import codec
 import sha256
 import tasks
 import server/scenarios {
-  checkpoint, close, power_loss, send_sigterm, set_disk_fault, start, udp_connect_to, write_bytes,
+  checkpoint, close, move_clock, power_loss, send_sigterm, set_disk_fault, start, udp_connect_to,
+  write_bytes,
 }
 
 with scenarios
@@ -146,5 +147,16 @@ test "a client without a token gets no answers" {
     reply = write_bytes("stranger", "{line}\nMODULES\n", 5s)
     expect reply.bytes() == "ERR denied\n"
     expect reply.is_closed()
+  })
+}
+
+test "a repeat is acknowledged even if the collector's clock has since been set back" {
+  with_server(() => {
+    text = "ERROR m b 1 {Clock.now().seconds()} 0 S 1 2 3 0"
+    expect tell(text) == "OK m b 1"
+
+    move_clock(-1h)
+    expect tell(text) == "OK m b 1"
+    expect ask("MODULES") == ["OK 1", "S machine=m slot=0 errors=1"]
   })
 }
