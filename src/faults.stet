@@ -57,11 +57,34 @@ spec fn Fault.is_sound(self) -> Bool {
     }
 }
 
+// The points and thresholds in claims are README.md's, written out apart from the code's.
+spec fn worth(spot: Spot) -> Int {
+  if spot.tally.suppressed == 0 { 1 } else { 2 }
+}
+
+spec fn worth_in_week(spots: [Spot], end: Moment) -> Int {
+  spots.sum(spot => if 0s <= end - spot.tally.first_seen <= 168h { worth(spot) } else { 0 })
+}
+
+spec fn is_enough(kind: Kind, spots: [Spot]) -> Bool {
+  match kind {
+    :row => spots.sum(worth) >= 3
+    :column => spots.sum(worth) >= 5
+    :bank => any end: Moment { worth_in_week(spots, end) >= 32 }
+    :cell => any spot in spots { spot.tally.reported + spot.tally.suppressed >= 2 }
+  }
+}
+
+spec fn Fault.has_evidence(self) -> Bool { is_enough(@region.kind(), @spots) }
+
 // Takes one spot for each address.
 pub fn diagnose(spots: [Spot]) -> Diagnosis {
   // No error is dropped, made up or put in two places.
   claim every spot: Spot { result.times_placed(spot) == times_in(spots, spot) }
   claim every fault in result.faults { fault.is_sound() }
+
+  // Strays are never taken for a fault, which would cost a page or a trip.
+  claim every fault in result.faults { fault.has_evidence() }
 
   // An address that has had several errors is never dismissed as a stray.
   claim every spot in result.strays { spot.tally.reported + spot.tally.suppressed <= 1 }
@@ -73,8 +96,8 @@ pub fn diagnose(spots: [Spot]) -> Diagnosis {
 
 // Makes a fault of each group of strays that shows a region of this kind to be failing.
 fn Diagnosis.find_faults(edit self, kind: Kind) {
-  proved require every fault in @faults { fault.is_sound() }
-  claim every fault in @faults { fault.is_sound() }
+  proved require every fault in @faults { fault.is_sound() and fault.has_evidence() }
+  claim every fault in @faults { fault.is_sound() and fault.has_evidence() }
   claim every spot: Spot { @times_placed(spot) == (old self).times_placed(spot) }
   claim if kind is :cell {
     every spot in @strays { spot.tally.errors() <= 1 }
@@ -96,6 +119,7 @@ fn Diagnosis.find_faults(edit self, kind: Kind) {
   @strays = []
   for at, group in groups {
     invariant every fault in @faults { fault.is_sound() }
+    invariant every fault in @faults { fault.has_evidence() }
     invariant if kind is :cell {
       every spot in @strays { spot.tally.reported + spot.tally.suppressed <= 1 }
     }
@@ -123,6 +147,8 @@ fn Kind.region_at(self, address: Address) -> Region {
 }
 
 fn Kind.is_failing(self, spots: [Spot]) -> Bool {
+  claim if result { is_enough(self, spots) }
+
   match self {
     :row | :column => has_several_addresses(spots) and spots.sum(points) >= @threshold
     :bank => most_points_in_window(first_in_each_column(spots)) >= @threshold
@@ -141,10 +167,26 @@ fn points(spot: Spot) -> Int {
   if spot.tally.suppressed > 0 { 2 } else { 1 }
 }
 
+spec fn is_oldest_first(spots: [Spot]) -> Bool {
+  every i in 0..spots.size, j in i..spots.size {
+    spots[i].tally.first_seen <= spots[j].tally.first_seen
+  }
+}
+
 // Returns them oldest first. Counting only these keeps one bad column from passing for a bank.
 fn first_in_each_column(spots: [Spot]) -> List<Spot> {
+  claim is_oldest_first(result)
+  claim every end: Moment { worth_in_week(result, end) <= worth_in_week(spots, end) }
+
   var firsts = List<Spot>(), columns = Set<Column>()
-  for spot in spots.sorted_by(each => (each.tally.first_seen, each.address)) {
+  by_age = spots.sorted_by(spot => (spot.tally.first_seen, spot.address))
+  for at, spot in by_age {
+    invariant is_oldest_first(firsts)
+    invariant every first in firsts { by_age[..at].has(first) }
+    invariant every end: Moment {
+      worth_in_week(firsts, end) <= worth_in_week(by_age[..at], end)
+    }
+
     if columns.add(spot.address.column) { firsts.push(spot) }
   }
 
@@ -152,14 +194,24 @@ fn first_in_each_column(spots: [Spot]) -> List<Spot> {
 }
 
 fn most_points_in_window(by_age: [Spot]) -> Int {
+  proved require is_oldest_first(by_age)
+  claim result == 0 or any end: Moment { worth_in_week(by_age, end) >= result }
+
   var oldest = 0, in_window = 0, most = 0
-  for spot in by_age {
+  for at, spot in by_age {
+    invariant 0 <= oldest <= at and in_window == by_age[oldest..at].sum(worth)
+    invariant most == 0 or any end: Moment { worth_in_week(by_age, end) >= most }
+
     in_window += points(spot)
     while spot.tally.first_seen - by_age[oldest].tally.first_seen > bank_window {
+      invariant 0 <= oldest <= at and in_window == by_age[oldest..at + 1].sum(worth)
+
       in_window -= points(by_age[oldest])
       oldest += 1
     }
 
+    prove in_window == worth_in_week(by_age[oldest..at + 1], spot.tally.first_seen)
+    prove in_window <= worth_in_week(by_age, spot.tally.first_seen)
     most = max(most, in_window)
   }
 
