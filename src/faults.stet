@@ -1,4 +1,6 @@
 // Sorts one module's errors into failing rows, columns, banks and cells, and strays.
+part proofs/faults
+
 import ./layout { Address, Bank, Column, Row }
 import ./tally { Spot }
 
@@ -49,12 +51,14 @@ spec fn Region.contains(self, address: Address) -> Bool {
   }
 }
 
+spec fn is_spread(spots: [Spot]) -> Bool {
+  any one in spots, other in spots { one.address != other.address }
+}
+
 // A fault's errors all lie in its region, and those of a row or a column have several addresses.
 spec fn Fault.is_sound(self) -> Bool {
   (every spot in @spots { @region.contains(spot.address) })
-    and if @region is :row(_, _) | :column(_, _) {
-      any spot in @spots { spot.address != @spots[0].address }
-    }
+    and if @region is :row(_, _) | :column(_, _) { is_spread(@spots) }
 }
 
 // The points and thresholds in claims are README.md's, written out apart from the code's.
@@ -77,6 +81,41 @@ spec fn is_enough(kind: Kind, spots: [Spot]) -> Bool {
 
 spec fn Fault.has_evidence(self) -> Bool { is_enough(@region.kind(), @spots) }
 
+spec fn spots_in(region: Region, spots: [Spot]) -> [Spot] {
+  spots.filter(spot => region.contains(spot.address))
+}
+
+// Whether it's a row or a column that these errors show to be failing.
+spec fn is_failing_line(region: Region, spots: [Spot]) -> Bool {
+  region is :row(_, _) | :column(_, _)
+    and is_spread(spots_in(region, spots))
+    and is_enough(region.kind(), spots_in(region, spots))
+}
+
+spec fn row_of(spot: Spot) -> Region { :row(spot.address.bank, spot.address.row) }
+
+spec fn column_of(spot: Spot) -> Region { :column(spot.address.bank, spot.address.column) }
+
+// Each failing row is a fault, which has all of that row's errors.
+spec fn Diagnosis.has_failing_rows(self, spots: [Spot]) -> Bool {
+  every spot in spots {
+    if is_failing_line(row_of(spot), spots) {
+      any fault in @faults { fault.region == row_of(spot) and fault.spots.has(spot) }
+    }
+  }
+}
+
+spec fn has_no_failing_column(spots: [Spot]) -> Bool {
+  every spot in spots { not is_failing_line(column_of(spot), spots) }
+}
+
+// No failing cell is in a failing row, so the two never share a page.
+pub spec fn has_no_cell_in_row(faults: [Fault]) -> Bool {
+  every one in faults, other in faults {
+    if one.region is :cell(cell) { other.region != :row(cell.bank, cell.row) }
+  }
+}
+
 // Takes one spot for each address.
 pub fn diagnose(spots: [Spot]) -> Diagnosis {
   // No error is dropped, made up or put in two places.
@@ -89,8 +128,30 @@ pub fn diagnose(spots: [Spot]) -> Diagnosis {
   // An address that has had several errors is never dismissed as a stray.
   claim every spot in result.strays { spot.tally.reported + spot.tally.suppressed <= 1 }
 
+  // Nor is a failing row or column.
+  claim result.has_failing_rows(spots)
+  claim has_no_failing_column(result.strays)
+
+  claim has_no_cell_in_row(result.faults)
+
   var diagnosis = Diagnosis { faults: [], strays: spots }
-  for kind in Kind.all { diagnosis.find_faults(kind) }
+  for done, kind in Kind.all {
+    invariant if done == 0 { diagnosis.strays == spots } else { diagnosis.has_failing_rows(spots) }
+    invariant if done > Int(Kind.column) { has_no_failing_column(diagnosis.strays) }
+    invariant diagnosis.has_no_stray_in_fault()
+    invariant has_no_cell_in_row(diagnosis.faults)
+
+    spec before = diagnosis.strays
+    diagnosis.find_faults(kind)
+    prove every spot in diagnosis.strays {
+      if is_failing_line(column_of(spot), diagnosis.strays) {
+        is_failing_line(column_of(spot), before)
+      }
+    } by {
+      more_errors_fail_too(column_of(spot), diagnosis.strays, before)
+    }
+  }
+
   diagnosis
 }
 
@@ -103,41 +164,113 @@ fn Diagnosis.find_faults(edit self, kind: Kind) {
     every spot in @strays { spot.tally.errors() <= 1 }
   }
 
-  by_region = @strays.group_by(spot => kind.region_at(spot.address))
-  groups = by_region.entry_list()
-  prove every spot: Spot {
-    groups.sum(group => times_in(group.value, spot)) == times_in(@strays, spot)
-  } by {
-    sum_by_groups(
-      @strays,
-      each => kind.region_at(each.address),
-      by_region,
-      each => if each == spot { 1 } else { 0 },
-    )
+  // A failing line takes all of the strays that are in it.
+  claim every spot in old @strays {
+    if is_failing_line(kind.region_at(spot.address), old @strays) {
+      any fault in @faults {
+        fault.region == kind.region_at(spot.address) and fault.spots.has(spot)
+      }
+    }
   }
 
+  claim every spot in @strays {
+    (old @strays).has(spot) and not is_failing_line(kind.region_at(spot.address), old @strays)
+  }
+
+  claim are_among(@strays, old @strays)
+
+  // The earlier faults stay, and no stray is left in a new one's region.
+  claim every fault in old @faults { @faults.has(fault) }
+  claim every fault in @faults {
+    (old @faults).has(fault)
+      or (fault.region.kind() == kind
+        and (any spot in old @strays { fault.region.contains(spot.address) })
+        and every spot in @strays { not fault.region.contains(spot.address) })
+  }
+
+  suspects = kind.suspects(@strays)
   @strays = []
-  for at, group in groups {
-    invariant every fault in @faults { fault.is_sound() }
-    invariant every fault in @faults { fault.has_evidence() }
+  for at, suspect in suspects {
+    invariant every fault in @faults { fault.is_sound() and fault.has_evidence() }
     invariant if kind is :cell {
       every spot in @strays { spot.tally.reported + spot.tally.suppressed <= 1 }
     }
 
     invariant every spot: Spot {
-      @times_placed(spot) + groups[at..].sum(later => times_in(later.value, spot))
+      @times_placed(spot) + suspects[at..].sum(later => times_in(later.spots, spot))
         == (old self).times_placed(spot)
     }
 
-    if kind.is_failing(group.value) {
-      @faults.push(Fault { region: group.key, spots: group.value })
+    invariant every spot: Spot {
+      times_in(@strays, spot) <= suspects[..at].sum(done => times_in(done.spots, spot))
+    }
+
+    invariant every fault in old @faults { @faults.has(fault) }
+    invariant every done in suspects[..at] {
+      if is_failing_line(done.region, old @strays) { @faults.has(done) }
+    }
+
+    invariant every spot in @strays {
+      (old @strays).has(spot) and not is_failing_line(kind.region_at(spot.address), old @strays)
+    }
+
+    invariant every spot in @strays, later in suspects[at..] {
+      not later.region.contains(spot.address)
+    }
+
+    invariant every fault in @faults {
+      (old @faults).has(fault)
+        or (suspects[..at].has(fault)
+          and every spot in @strays { not fault.region.contains(spot.address) })
+    }
+
+    if kind.is_failing(suspect.spots) {
+      @faults.push(suspect)
     } else {
-      @strays.extend(group.value)
+      @strays.extend(suspect.spots)
     }
   }
 }
 
+// Returns a would-be fault for each region of this kind that has errors.
+fn Kind.suspects(self, spots: [Spot]) -> List<Fault> {
+  claim every spot: Spot {
+    result.sum(suspect => times_in(suspect.spots, spot)) == times_in(spots, spot)
+  }
+
+  claim every suspect in result {
+    suspect.region.kind() == self
+      and suspect.spots.size > 0
+      and suspect.spots == spots_in(suspect.region, spots)
+  }
+
+  claim every spot in spots {
+    any suspect in result {
+      suspect.region == @region_at(spot.address) and suspect.spots.has(spot)
+    }
+  }
+
+  claim result.all_distinct(suspect => suspect.region)
+
+  by_region = spots.group_by(spot => @region_at(spot.address))
+  prove every spot: Spot {
+    by_region.entry_list().sum(group => times_in(group.value, spot)) == times_in(spots, spot)
+  } by {
+    sum_by_groups(spots, each => @region_at(each.address), by_region, each => if each == spot {
+      1
+    } else {
+      0
+    })
+  }
+
+  by_region.map((region, inside) => Fault { region, spots: inside })
+}
+
 fn Kind.region_at(self, address: Address) -> Region {
+  claim every region: Region {
+    (region == result) == (region.kind() == self and region.contains(address))
+  }
+
   match self {
     :row => :row(address.bank, address.row)
     :column => :column(address.bank, address.column)
@@ -148,6 +281,7 @@ fn Kind.region_at(self, address: Address) -> Region {
 
 fn Kind.is_failing(self, spots: [Spot]) -> Bool {
   claim if result { is_enough(self, spots) }
+  claim if self is :row | :column { result == (is_spread(spots) and is_enough(self, spots)) }
 
   match self {
     :row | :column => has_several_addresses(spots) and spots.sum(points) >= @threshold
