@@ -30,7 +30,11 @@ pub fn Region.kind(self) -> Kind {
 
 pub data Fault { region: Region, spots: List<Spot> }
 
-pub fn Fault.errors(self) -> Int { @spots.sum(spot => spot.tally.errors()) }
+pub fn Fault.errors(self) -> Int {
+  claim result >= 0 and every spot in @spots { result >= spot.tally.reported }
+
+  @spots.sum(spot => spot.tally.errors())
+}
 
 pub data Diagnosis { faults: List<Fault>, strays: List<Spot> }
 

@@ -19,6 +19,9 @@ pub type Page = Int where 0 <= it < bank_count * rows_per_bank * pages_per_row
 
 // Row 0 of every bank comes first, then row 1 of every bank, and so on.
 pub fn Address.page(self) -> Page {
+  // This is README.md's formula, which technicians rely on.
+  claim result == (@row * 32 + @bank) * 2 + @column / 512
+
   (@row * bank_count + @bank) * pages_per_row + @column / columns_per_page
 }
 

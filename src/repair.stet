@@ -1,5 +1,7 @@
 // Picks the smallest useful repair for one module: nothing, some retired pages, or a trip.
-import ./faults { Fault, Region }
+part proofs/repair
+
+import ./faults { Fault, Region, has_no_cell_in_row }
 import ./layout { Address, Page, pages_per_row }
 
 // A column or a bank has a page in every row, so only a new module mends it. `budget` means that
@@ -9,14 +11,26 @@ pub type TripReason = bank | column | budget | full
 
 pub fn trip_reason(faults: [Fault], budget: Size, is_full: Bool = false) -> TripReason? {
   claim (result is none)
-    == (not is_full
-      and pages_needed(faults).size <= budget
-      and every fault in faults { fault.region is :cell(_) | :row(_, _) })
+    == (not is_full and pages_needed(faults).size <= budget and are_retirable(faults))
+
+  // The reason is true, and no graver one is.
+  claim match result {
+    some(:bank) => any fault in faults { fault.region is :bank(_) }
+    some(:column) => (any fault in faults { fault.region is :column(_, _) })
+      and every fault in faults { fault.region is not :bank(_) }
+    some(:budget) => are_retirable(faults) and pages_needed(faults).size > budget
+    some(:full) => is_full and are_retirable(faults) and pages_needed(faults).size <= budget
+    none => true
+  }
 
   if faults.any(fault => fault.region is :bank(_)) { return :bank }
   if faults.any(fault => fault.region is :column(_, _)) { return :column }
   if pages_needed(faults).size > budget { return :budget }
   if is_full { :full } else { none }
+}
+
+spec fn are_retirable(faults: [Fault]) -> Bool {
+  every fault in faults { fault.region is :cell(_) | :row(_, _) }
 }
 
 // Returns the pages of every failing cell and row, or the most useful of them if they don't all
@@ -30,6 +44,13 @@ pub fn pages_to_retire(faults: [Fault], budget: Size) -> List<Page> {
     if trip_reason(faults, budget) is none and is_faulty(faults, page) { result.has(page) }
   }
 
+  // No page is listed twice, and no row is left half retired.
+  claim if has_no_cell_in_row(faults) { result.all_distinct(page => page) }
+  claim if has_no_cell_in_row(faults) { splits_no_fault(result, faults) }
+
+  // A fault is left out only if what remains of the budget can't pay for it.
+  claim leaves_no_room(result, faults, budget)
+
   needed = pages_needed(faults)
   if needed.size <= budget { needed.keys() } else { most_useful_pages(faults, budget) }
 }
@@ -38,21 +59,67 @@ spec fn is_faulty(faults: [Fault], page: Page) -> Bool {
   any fault in faults { pages_of(fault.region).has(page) }
 }
 
+spec fn retires(pages: [Page], fault: Fault) -> Bool {
+  every page in pages_of(fault.region) { pages.has(page) }
+}
+
+spec fn splits_no_fault(pages: [Page], faults: [Fault]) -> Bool {
+  every fault in faults, page in pages_of(fault.region) {
+    if pages.has(page) { retires(pages, fault) }
+  }
+}
+
+spec fn has_errors(fault: Fault) -> Bool {
+  any spot in fault.spots { spot.tally.reported > 0 }
+}
+
+spec fn leaves_no_room(pages: [Page], faults: [Fault], budget: Int) -> Bool {
+  every fault in faults {
+    if has_errors(fault) and not retires(pages, fault) {
+      pages.size + pages_of(fault.region).size > budget
+    }
+  }
+}
+
 fn most_useful_pages(faults: [Fault], budget: Size) -> List<Page> {
   claim result.size <= budget
   claim every page in result { is_faulty(faults, page) }
+  claim if has_no_cell_in_row(faults) { result.all_distinct(page => page) }
+  claim if has_no_cell_in_row(faults) { splits_no_fault(result, faults) }
+  claim leaves_no_room(result, faults, budget)
 
   rows = candidates(faults, pages_per_row)
   cells = candidates(faults, 1)
   row_count = best_row_count(rows, cells, budget)
-
-  var pages = List<Page>()
-  for candidate in rows.first_items(row_count) + cells {
-    if pages.size + candidate.pages.size > budget { break }
-    pages.extend(candidate.pages)
+  cell_count = min(cells.size, budget - row_count * pages_per_row)
+  chosen = rows[..row_count] + cells[..cell_count]
+  prove chosen.all_distinct(candidate => candidate.pages)
+  prove rows[..row_count].sum(candidate => candidate.pages.size) == row_count * 2
+  prove cells[..cell_count].sum(candidate => candidate.pages.size) == cell_count
+  prove if has_no_cell_in_row(faults) {
+    every fault in faults, candidate in chosen {
+      are_same_or_apart(pages_of(fault.region), candidate.pages)
+    }
+  } by {
+    faults_never_overlap(faults)
   }
 
-  pages
+  pages_in(chosen)
+}
+
+fn pages_in(chosen: [Candidate]) -> List<Page> {
+  claim result.size == chosen.sum(candidate => candidate.pages.size)
+  claim every page: Page {
+    result.has(page) == any candidate in chosen { candidate.pages.has(page) }
+  }
+
+  claim if chosen.all_distinct(candidate => candidate.pages)
+      and (every one in chosen { one.pages.all_distinct(page => page) })
+      and (every one in chosen, other in chosen { are_same_or_apart(one.pages, other.pages) }) {
+    result.all_distinct(page => page)
+  }
+
+  chosen.flat_map(candidate => candidate.pages)
 }
 
 fn pages_of(region: Region) -> List<Page> {
@@ -62,6 +129,13 @@ fn pages_of(region: Region) -> List<Page> {
       :row(bank, row) => address.bank == bank and address.row == row
       else => false
     }
+  }
+
+  claim result.all_distinct(page => page)
+  claim result.size == match region {
+    :cell(_) => 1
+    :row(_, _) => 2
+    else => 0
   }
 
   match region {
@@ -84,26 +158,42 @@ data Candidate { pages: List<Page>, errors: Int }
 // one candidate.
 fn candidates(faults: [Fault], size: Size) -> List<Candidate> {
   claim every candidate in result {
-    every page in candidate.pages { is_faulty(faults, page) }
+    candidate.pages.size == size
+      and any fault in faults { candidate.pages == pages_of(fault.region) }
   }
 
-  var found = List<Candidate>()
-  for pages, group in faults.group_by(fault => pages_of(fault.region)) {
-    invariant every candidate in found {
-      every page in candidate.pages { is_faulty(faults, page) }
-    }
-
-    if pages.size == size {
-      found.push(Candidate { pages, errors: group.sum(fault => fault.errors()) })
+  claim result.all_distinct(candidate => candidate.pages)
+  claim every i in 0..result.size, j in i..result.size { result[i].errors >= result[j].errors }
+  claim every fault in faults {
+    if pages_of(fault.region).size == size and has_errors(fault) {
+      any candidate in result {
+        candidate.pages == pages_of(fault.region) and candidate.errors > 0
+      }
     }
   }
+
+  by_pages = faults.group_by(fault => pages_of(fault.region))
+  found = by_pages.filter_map((pages, group) => {
+    if pages.size == size { Candidate { pages, errors: total_errors(group) } } else { none }
+  })
 
   found.sorted_by(candidate => -candidate.errors)
+}
+
+fn total_errors(faults: [Fault]) -> Int {
+  claim every fault in faults {
+    if has_errors(fault) { result > 0 }
+  }
+
+  faults.sum(fault => fault.errors())
 }
 
 // Tries each way to split the budget between the worst rows and the worst cells, and returns the
 // number of rows that covers the most errors. Of two that tie, it picks the one with fewer pages.
 fn best_row_count(rows: [Candidate], cells: [Candidate], budget: Size) -> Size {
+  claim result <= rows.size and result * 2 <= budget
+  claim if result < rows.size and rows[result].errors > 0 { (result + 1) * 2 + cells.size > budget }
+
   row_errors = running_totals(rows)
   cell_errors = running_totals(cells)
   splits = List.filled_by(min(rows.size, budget / pages_per_row) + 1, row_count => {
@@ -120,6 +210,9 @@ data Split { errors: Int, pages: Int }
 
 // Item n of the result is the errors of the first n candidates.
 fn running_totals(ranked: [Candidate]) -> List<Int> {
+  claim result.size == ranked.size + 1
+  claim every at, candidate in ranked { result[at + 1] == result[at] + candidate.errors }
+
   var totals: List<Int> = [0]
   for at, candidate in ranked { totals.push(totals[at] + candidate.errors) }
   totals
