@@ -46,7 +46,7 @@ spec fn Diagnosis.times_placed(self, spot: Spot) -> Int {
   @faults.sum(fault => times_in(fault.spots, spot)) + times_in(@strays, spot)
 }
 
-spec fn Region.contains(self, address: Address) -> Bool {
+pub spec fn Region.contains(self, address: Address) -> Bool {
   match self {
     :row(bank, row) => address.bank == bank and address.row == row
     :column(bank, column) => address.bank == bank and address.column == column

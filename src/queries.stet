@@ -1,7 +1,7 @@
 // The technicians' questions, and the lines that answer them.
+import ./advice { Retirement, Trip }
 import ./faults { Diagnosis, Region, diagnose }
 import ./layout { Address }
-import ./repair
 import ./report { Name, Serial }
 import ./state { State }
 import ./tally { Spot }
@@ -41,8 +41,8 @@ pub fn answer(state: State, query: Query) -> Text {
     :history(serial) => history_lines(state.whereabouts, serial)
     :faults(serial) => fault_lines(diagnose(state.spots(serial)))
     :errors(serial) => error_lines(diagnose(state.spots(serial)))
-    :pages(budget) => page_lines(state, budget)
-    :trips(budget) => trip_lines(state, budget)
+    :pages(budget) => advice.retirements(state, budget).map(retirement_line)
+    :trips(budget) => advice.trips(state, budget).map(trip_line)
   }
 
   var reply = "OK {lines.size}\n"
@@ -78,27 +78,13 @@ fn error_lines(diagnosis: Diagnosis) -> List<Text> {
   lines
 }
 
-fn page_lines(state: State, budget: Size) -> List<Text> {
-  var lines = List<Text>()
-  for (serial, place) in state.whereabouts.installed() {
-    pages = repair.pages_to_retire(diagnose(state.spots(serial)).faults, budget)
-    if pages.is_empty() { continue }
-    numbers = pages.sorted().map(page => "{page}").join(",")
-    lines.push("{serial} {place_text(place)} pages={numbers}")
-  }
-
-  lines
+fn retirement_line(retirement: Retirement) -> Text {
+  numbers = retirement.pages.sorted().map(page => "{page}").join(",")
+  "{retirement.serial} {place_text(retirement.place)} pages={numbers}"
 }
 
-fn trip_lines(state: State, budget: Size) -> List<Text> {
-  var lines = List<Text>()
-  for (serial, place) in state.whereabouts.installed() {
-    diagnosis = diagnose(state.spots(serial))
-    reason = repair.trip_reason(diagnosis.faults, budget, state.is_full(serial)) else continue
-    lines.push("{serial} {place_text(place)} reason={reason.name}")
-  }
-
-  lines
+fn trip_line(trip: Trip) -> Text {
+  "{trip.serial} {place_text(trip.place)} reason={trip.reason.name}"
 }
 
 fn place_text(place: Place) -> Text { "machine={place.machine} slot={place.slot}" }

@@ -44,6 +44,12 @@ pub fn pages_to_retire(faults: [Fault], budget: Size) -> List<Page> {
     if trip_reason(faults, budget) is none and is_faulty(faults, page) { result.has(page) }
   }
 
+  claim if are_retirable(faults) and pages_needed(faults).size <= budget {
+    every fault in faults, address: Address {
+      if fault.region.contains(address) { result.has(address.page()) }
+    }
+  }
+
   // No page is listed twice, and no row is left half retired.
   claim if has_no_cell_in_row(faults) { result.all_distinct(page => page) }
   claim if has_no_cell_in_row(faults) { splits_no_fault(result, faults) }
@@ -63,7 +69,7 @@ spec fn retires(pages: [Page], fault: Fault) -> Bool {
   every page in pages_of(fault.region) { pages.has(page) }
 }
 
-spec fn splits_no_fault(pages: [Page], faults: [Fault]) -> Bool {
+pub spec fn splits_no_fault(pages: [Page], faults: [Fault]) -> Bool {
   every fault in faults, page in pages_of(fault.region) {
     if pages.has(page) { retires(pages, fault) }
   }

@@ -1,0 +1,67 @@
+// What technicians are told to do about the installed modules.
+import ./faults { Fault, diagnose }
+import ./layout { Page }
+import ./repair { TripReason, pages_to_retire, trip_reason }
+import ./report { Serial }
+import ./state { State }
+import ./whereabouts { Place }
+
+pub data Retirement { serial: Serial, place: Place, pages: List<Page> }
+pub data Trip { serial: Serial, place: Place, reason: TripReason }
+
+pub fn retirements(state: State, budget: Size) -> List<Retirement> {
+  claim every retirement in result {
+    state.whereabouts.place_of(retirement.serial) == retirement.place
+      and retirement.pages == pages_to_retire(faults_of(state, retirement.serial), budget)
+  }
+
+  // Unless an installed module justifies a trip, each error of each fault is in a listed page.
+  claim every serial: Serial {
+    if state.whereabouts.place_of(serial) is not none
+        and trip_reason(faults_of(state, serial), budget, state.is_full(serial)) is none {
+      every fault in faults_of(state, serial), spot in fault.spots {
+        any retirement in result {
+          retirement.serial == serial and retirement.pages.has(spot.address.page())
+        }
+      }
+    }
+  }
+
+  claim every serial: Serial {
+    if state.whereabouts.place_of(serial) is not none
+        and pages_to_retire(faults_of(state, serial), budget).size > 0 {
+      any retirement in result { retirement.serial == serial }
+    }
+  }
+
+  claim every retirement in result {
+    1 <= retirement.pages.size <= budget
+      and retirement.pages.all_distinct(page => page)
+      and repair.splits_no_fault(retirement.pages, faults_of(state, retirement.serial))
+  }
+
+  state.whereabouts.installed().filter_map(((serial, place)) => {
+    pages = pages_to_retire(faults_of(state, serial), budget)
+    if pages.is_empty() { none } else { Retirement { serial, place, pages } }
+  })
+}
+
+pub fn trips(state: State, budget: Size) -> List<Trip> {
+  claim every trip: Trip {
+    result.has(trip)
+      == (state.whereabouts.place_of(trip.serial) == trip.place
+        and trip_reason(faults_of(state, trip.serial), budget, state.is_full(trip.serial))
+          == trip.reason)
+  }
+
+  state.whereabouts.installed().filter_map(((serial, place)) => {
+    trip_reason(faults_of(state, serial), budget, state.is_full(serial))
+      .map(reason => Trip { serial, place, reason })
+  })
+}
+
+fn faults_of(state: State, serial: Serial) -> List<Fault> {
+  claim every fault in result, spot in fault.spots { fault.region.contains(spot.address) }
+
+  diagnose(state.spots(serial)).faults
+}
