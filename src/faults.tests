@@ -1,3 +1,4 @@
+import ./model
 import ./samples { scattered, spot_at }
 
 fn failing(take spots: List<Spot>) -> List<Region> {
@@ -49,52 +50,6 @@ test "a stray a day never adds up to a bank" {
   expect failing(List.filled_by(1000, day => spot_at(1, day, day, first_seen: 24h * day))) == []
 }
 
-// ## A slow model, from the words of README.md
-
-fn model_points(spots: [Spot]) -> Int {
-  spots.size + spots.count(spot => spot.tally.suppressed != 0)
-}
-
-fn model_regions(spots: [Spot]) -> Map<Address, Region> {
-  var found = Map<Address, Region>()
-  for spot in spots {
-    Address { bank, row, .. } = spot.address
-    line = spots.filter(other => other.address.bank == bank and other.address.row == row)
-    if model_points(line) >= 3 { found[spot.address] = :row(bank, row) }
-  }
-
-  outside_rows = spots.filter(spot => not found.has(spot.address))
-  for bank, in_bank in outside_rows.group_by(spot => spot.address.bank) {
-    if not model_has_bad_week(in_bank) { continue }
-    for spot in in_bank { found[spot.address] = :bank(bank) }
-  }
-
-  left = spots.filter(spot => not found.has(spot.address))
-  for spot in left {
-    Address { bank, column, .. } = spot.address
-    line = left.filter(other => other.address.bank == bank and other.address.column == column)
-    if model_points(line) >= 5 {
-      found[spot.address] = :column(bank, column)
-    } else if spot.tally.reported + spot.tally.suppressed > 1 {
-      found[spot.address] = :cell(spot.address)
-    }
-  }
-
-  found
-}
-
-fn model_has_bad_week(spots: [Spot]) -> Bool {
-  firsts = spots.filter(spot => spots.all(other => {
-    other.address.column != spot.address.column
-      or (spot.tally.first_seen, spot.address.row) <= (other.tally.first_seen, other.address.row)
-  }))
-
-  firsts.any(first => {
-    start = first.tally.first_seen
-    model_points(firsts.filter(spot => start <= spot.tally.first_seen <= start + 168h)) >= 32
-  })
-}
-
 test "every error is where the model puts it, and nowhere else" (seed: u64, count: u8) {
   spots = scattered(seed, count, side: each(8, 32, 128))
   diagnosis = diagnose(spots)
@@ -105,6 +60,6 @@ test "every error is where the model puts it, and nowhere else" (seed: u64, coun
     placed.extend(fault.spots)
   }
 
-  expect found == model_regions(spots)
+  expect found == model.regions(spots)
   expect placed.sorted_by(spot => spot.address) == spots.sorted_by(spot => spot.address)
 }

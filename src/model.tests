@@ -1,7 +1,15 @@
 // A slow model of the collector, from the words of README.md and NOTES.md. It works from a plain
 // list of reports, and calls none of the collector's code, so that it shares none of its mistakes.
+import ./faults { Region }
+import ./layout { Address }
 import ./report { Report, Serial }
+import ./tally { Spot, Tally }
 import ./whereabouts { Place, Stay }
+
+// The first report under each id stands.
+pub fn counted(arrivals: [Report]) -> List<Report> {
+  arrivals.group_by(report => report.id).map((_, copies) => copies[0])
+}
 
 pub fn reports_of(serial: Serial, reports: [Report]) -> List<Report> {
   reports.filter(report => report.event is :error(named, _) | :holds(named) and named == serial)
@@ -12,6 +20,21 @@ pub fn errors_in(reports: [Report]) -> Int {
     1 + Int(error.suppressed)
   } else {
     0
+  })
+}
+
+pub fn spots_of(serial: Serial, reports: [Report]) -> List<Spot> {
+  errors = reports_of(serial, reports).filter_map(report => {
+    if report.event is :error(_, error) { some((error.address, report)) } else { none }
+  })
+
+  errors.group_by(((address, _)) => address).map((address, group) => {
+    there = group.map(((_, report)) => report)
+    suppressed = errors_in(there) - there.size
+    Spot {
+      address,
+      tally: Tally { reported: there.size, suppressed, first_seen: stay_over(there).first },
+    }
   })
 }
 
@@ -48,4 +71,92 @@ pub fn history(serial: Serial, reports: [Report]) -> List<(Place, Stay)> {
 fn stay_over(reports: [Report]) -> Stay {
   times = reports.map(report => report.time).sorted()
   Stay { first: times[0], last: times[times.size - 1], errors: errors_in(reports) }
+}
+
+// ## Faults
+
+fn points(spots: [Spot]) -> Int { spots.size + spots.count(spot => spot.tally.suppressed != 0) }
+
+pub fn regions(spots: [Spot]) -> Map<Address, Region> {
+  var found = Map<Address, Region>()
+  for spot in spots {
+    Address { bank, row, .. } = spot.address
+    line = spots.filter(other => other.address.bank == bank and other.address.row == row)
+    if points(line) >= 3 { found[spot.address] = :row(bank, row) }
+  }
+
+  outside_rows = spots.filter(spot => not found.has(spot.address))
+  for bank, in_bank in outside_rows.group_by(spot => spot.address.bank) {
+    if not has_bad_week(in_bank) { continue }
+    for spot in in_bank { found[spot.address] = :bank(bank) }
+  }
+
+  left = spots.filter(spot => not found.has(spot.address))
+  for spot in left {
+    Address { bank, column, .. } = spot.address
+    line = left.filter(other => other.address.bank == bank and other.address.column == column)
+    if points(line) >= 5 {
+      found[spot.address] = :column(bank, column)
+    } else if spot.tally.reported + spot.tally.suppressed > 1 {
+      found[spot.address] = :cell(spot.address)
+    }
+  }
+
+  found
+}
+
+fn has_bad_week(spots: [Spot]) -> Bool {
+  firsts = spots.filter(spot => spots.all(other => {
+    other.address.column != spot.address.column
+      or (spot.tally.first_seen, spot.address.row) <= (other.tally.first_seen, other.address.row)
+  }))
+
+  firsts.any(first => {
+    start = first.tally.first_seen
+    points(firsts.filter(spot => start <= spot.tally.first_seen <= start + 168h)) >= 32
+  })
+}
+
+// ## Repairs
+
+pub fn pages_of(region: Region) -> List<Int> {
+  match region {
+    :cell(address) => [(address.row * 32 + address.bank) * 2 + address.column / 512]
+    :row(bank, row) => [(row * 32 + bank) * 2, (row * 32 + bank) * 2 + 1]
+    :column(_, _) | :bank(_) => []
+  }
+}
+
+// Returns each set of pages that can be retired, and the errors that it covers.
+pub fn repairs(spots: [Spot]) -> Map<List<Int>, Int> {
+  found = regions(spots)
+  var covered = Map<List<Int>, Int>()
+  for spot in spots {
+    pages = pages_of(found.get(spot.address) else continue)
+    if not pages.is_empty() {
+      covered.get_or_insert(pages, 0) += spot.tally.reported + spot.tally.suppressed
+    }
+  }
+
+  covered
+}
+
+// Returns the most errors that the budget can cover, and the fewest pages that do so.
+pub fn best_cover(choices: Map<List<Int>, Int>, budget: Size) -> (Int, Int) {
+  var most = List.filled(budget + 1, 0)
+  for pages, errors in choices {
+    for room in reverse pages.size..budget + 1 {
+      most[room] = max(most[room], most[room - pages.size] + errors)
+    }
+  }
+
+  (most[budget], most.count(errors => errors < most[budget]))
+}
+
+// This is for a module that isn't full.
+pub fn trip_reason(spots: [Spot], budget: Size) -> Text? {
+  found = regions(spots).values()
+  if found.any(region => region is :bank(_)) { return "bank" }
+  if found.any(region => region is :column(_, _)) { return "column" }
+  if Set.of(found.flat_map(pages_of)).size > budget { "budget" } else { none }
 }

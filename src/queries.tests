@@ -1,3 +1,7 @@
+import random
+import ./answers
+import ./samples
+
 // Records reports that are written without their boot and sequence number.
 fn state_after(reports: [Text]) -> State {
   var state = State.new()
@@ -92,4 +96,44 @@ test "failing banks and columns are listed, and justify trips" {
   expect ask(state, "FAULTS C")[1] == "column bank=6 column=7 addresses=5 reported=5 suppressed=0"
   expect ask(state, "TRIPS 1000")
     == ["OK 2", "B machine=m slot=0 reason=bank", "C machine=m slot=1 reason=column"]
+}
+
+// Returns the reports in their order of arrival, and the state after them.
+fn drawn_site(seed: u64, count: Size) -> (List<report.Report>, State) {
+  var rng = random.new(seed), state = State.new()
+
+  // The second batch reuses ids of the first, for different reports.
+  sent = samples.traffic(edit rng, count) + samples.traffic(edit rng, count / 8)
+  arrivals = samples.as_delivered(edit rng, sent)
+  for arrival in arrivals { state.record(report.parse(samples.report_text(arrival))) }
+  (arrivals, state)
+}
+
+test "after repeated and shuffled reports, every answer is the model's" (
+  seed: u64,
+  count: u8,
+  budget: u8,
+) {
+  (arrivals, state) = drawn_site(seed, count)
+  answers.expect_all(arrivals, budget % 32, line => ask(state, line))
+}
+
+test "the drawn sites reach every kind of fault and of answer" {
+  var lines = List<Text>()
+  for seed in 0..24 {
+    (arrivals, state) = drawn_site(u64(seed), 250)
+    answers.expect_all(arrivals, seed, line => {
+      reply = ask(state, line)
+      lines.extend(reply)
+      reply
+    })
+  }
+
+  for start in ["row ", "bank ", "column ", "cell ", "stray "] {
+    expect lines.any(line => line.starts_with(start))
+  }
+
+  for part in ["removed", "pages=", "reason=bank", "reason=column", "reason=budget"] {
+    expect lines.any(line => line.contains(part))
+  }
 }

@@ -1,6 +1,7 @@
-// Errors for the tests of faults and repairs.
+// Errors and reports for the tests.
 import random
 import ./layout { Address, Bank, Column, Row }
+import ./report { CorrectedError, Event, Name, Report, ReportId }
 import ./tally { Spot, Tally }
 
 pub fn spot_at(
@@ -33,4 +34,65 @@ pub fn scattered(seed: u64, count: u8, side: Int) -> List<Spot> {
   }
 
   spots.values()
+}
+
+// Some names begin with others, which a lookup by prefix would confuse.
+pub const serials: List<Name> = ["S", "S1", "S10", "T"]
+const machines: List<Name> = ["m", "m1", "n"]
+const boots: List<Name> = ["b", "b1"]
+
+// Returns reports with different ids, of modules that move among a few slots over two weeks.
+pub fn traffic(edit rng: random.Rng, count: Size) -> List<Report> {
+  // The shape of the corner that a module's errors fall in decides which faults it's likely to
+  // have.
+  corners = serials.map(_ => (1 << rng.below(11), 1 << rng.below(11)))
+  var reports = List<Report>()
+  for _ in 0..count {
+    (machine, boot) = (machines[rng.below(3)], boots[rng.below(2)])
+    sequence = reports.count(report => report.id.machine == machine and report.id.boot == boot)
+    module = min(rng.below(4), rng.below(4))
+    (rows, columns) = corners[module]
+    error = CorrectedError {
+      address: Address {
+        bank: rng.below(5) / 4,
+        row: rng.below(rows),
+        column: rng.below(columns) * (1024 / columns),
+      },
+      suppressed: if rng.below(4) == 0 { u32(1 + rng.below(9)) } else { 0 },
+    }
+
+    event: Event = match rng.below(12) {
+      0 => :empty
+      1 => :holds(serials[module])
+      else => :error(serials[module], error)
+    }
+
+    time = Moment.epoch() + 24h * rng.below(14)
+    reports.push(Report {
+      id: ReportId { machine, boot, sequence },
+      time,
+      slot: rng.below(4),
+      event,
+    })
+  }
+
+  reports
+}
+
+// Each report arrives up to three times or not at all, and in any order.
+pub fn as_delivered(edit rng: random.Rng, reports: [Report]) -> List<Report> {
+  var arrivals = List<Report>()
+  for report in reports { arrivals.grow_by(rng.below(4), report) }
+  rng.shuffle(edit arrivals)
+  arrivals
+}
+
+pub fn report_text(report: Report) -> Text {
+  header = "{report.id.machine} {report.id.boot} {report.id.sequence} {report.time.seconds()} {report.slot}"
+  match report.event {
+    :error(serial, CorrectedError { address, suppressed }) =>
+      "ERROR {header} {serial} {address.bank} {address.row} {address.column} {suppressed}"
+    :holds(serial) => "HOLDS {header} {serial}"
+    :empty => "EMPTY {header}"
+  }
 }

@@ -1,0 +1,106 @@
+// Compares the lines that a technician reads with what the model expects.
+import ./faults { Region }
+import ./model
+import ./report { Report, Serial }
+import ./samples { serials }
+import ./tally { Spot }
+import ./whereabouts { Place }
+
+// Asks every question. `ask` returns the lines of the collector's reply.
+pub fn expect_all(arrivals: [Report], budget: Size, ask: fn(Str) -> List<Text>) {
+  reports = model.counted(arrivals)
+  var modules = List<Text>(), installed = Map<Text, List<Spot>>()
+  for serial in serials {
+    own = model.reports_of(serial, reports)
+    if own.is_empty() {
+      expect ask("FAULTS {serial}") == ["ERR unknown-module"]
+      continue
+    }
+
+    spots = model.spots_of(serial, reports)
+    expect body(ask("HISTORY {serial}")) == history_lines(serial, reports)
+    expect body(ask("ERRORS {serial}")).sorted() == error_lines(spots).sorted()
+    expect_faults(body(ask("FAULTS {serial}")), spots)
+
+    place = model.place_of(serial, reports)
+    label = "{serial} {place.map(place_text) else "removed"}"
+    modules.push("{label} errors={model.errors_in(own)}")
+    if place is not none { installed[label] = spots }
+  }
+
+  expect body(ask("MODULES")) == modules
+  expect body(ask("TRIPS {budget}")) == installed.filter_map((label, spots) => {
+    model.trip_reason(spots, budget).map(reason => "{label} reason={reason}")
+  })
+
+  expect_pages(body(ask("PAGES {budget}")), installed, budget)
+}
+
+fn body(reply: [Text]) -> List<Text> {
+  expect reply[0] == "OK {reply.size - 1}"
+  copy reply[1..]
+}
+
+fn place_text(place: Place) -> Text { "machine={place.machine} slot={place.slot}" }
+
+fn history_lines(serial: Serial, reports: [Report]) -> List<Text> {
+  model.history(serial, reports).map(((place, stay)) => {
+    "{place_text(place)} first={stay.first} last={stay.last} errors={stay.errors}"
+  })
+}
+
+fn region_text(region: Region) -> Text {
+  match region {
+    :row(bank, row) => "row bank={bank} row={row}"
+    :bank(bank) => "bank bank={bank}"
+    :column(bank, column) => "column bank={bank} column={column}"
+    :cell(cell) => "cell bank={cell.bank} row={cell.row} column={cell.column}"
+  }
+}
+
+fn counts_text(spots: [Spot]) -> Text {
+  reported = spots.sum(spot => spot.tally.reported)
+  "reported={reported} suppressed={spots.sum(spot => spot.tally.suppressed)}"
+}
+
+fn error_lines(spots: [Spot]) -> List<Text> {
+  regions = model.regions(spots)
+  spots.map(spot => {
+    address = spot.address
+    owner = regions.get(address).map(region_text) else "stray"
+    kind = owner.cut(' ').0
+    "{kind} bank={address.bank} row={address.row} column={address.column} {counts_text([spot])}"
+  })
+}
+
+// The faults may come in any order, but the strays come last.
+fn expect_faults(lines: [Text], spots: [Spot]) {
+  regions = model.regions(spots)
+  faults = spots.group_by(spot => copy regions.get(spot.address)).filter_map((region, inside) => {
+    some("{region_text(try region)} addresses={inside.size} {counts_text(inside)}")
+  })
+
+  strays = spots.filter(spot => not regions.has(spot.address))
+  expect lines[..lines.size - 1].sorted() == faults.sorted()
+  expect lines.last() == "strays addresses={strays.size} {counts_text(strays)}"
+}
+
+// Several lists can be equally good, so this accepts any whole faults that do as well as the best.
+fn expect_pages(lines: [Text], installed: Map<Text, List<Spot>>, budget: Size) {
+  var next = 0
+  for label, spots in installed {
+    repairs = model.repairs(spots)
+    best = model.best_cover(repairs, budget)
+    if best == (0, 0) { continue }
+
+    line = lines[next]
+    next += 1
+    listed = (line.cut_last('=').1 else "").split(',').filter_map(number => number.to_int())
+    chosen = repairs.entry_list().filter(repair => listed.has(repair.key[0]))
+    pages = chosen.flat_map(repair => repair.key).sorted()
+    expect line == "{label} pages={pages.map(page => "{page}").join(",")}"
+    expect (chosen.sum(repair => repair.value), pages.size) == best
+  }
+
+  expect lines.size == next
+}
