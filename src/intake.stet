@@ -3,6 +3,7 @@ import error
 import net
 import tasks
 import server/rules
+import server/saved_state
 import ./report { ReportId }
 import ./signing { Signer }
 import ./state { ModuleFull, database }
@@ -43,6 +44,11 @@ fn handle_datagram(socket: net.Socket, signer: Signer, datagram: Datagram) {
 
 // Only reports get a reply, since two servers that answered each other's replies would never stop.
 fn respond(text: Str) -> Text? {
+  // A change returns only once it's on disk.
+  claim if result is some(reply) and reply.starts_with("OK") {
+    saved_state.Database.change returned _
+  }
+
   received = report.parse(text) catch e {
     return match e {
       :not_a_report => none

@@ -1,11 +1,14 @@
 // These tests run the real main on a simulated network, disk and clock.
 import codec
+import random
 import sha256
 import tasks
 import server/scenarios {
   checkpoint, close, move_clock, power_loss, send_sigterm, set_disk_fault, start, udp_connect_to,
   write_bytes,
 }
+import ./answers
+import ./samples
 
 with scenarios
 
@@ -158,5 +161,25 @@ test "a repeat is acknowledged even if the collector's clock has since been set 
     move_clock(-1h)
     expect tell(text) == "OK m b 1"
     expect ask("MODULES") == ["OK 1", "S machine=m slot=0 errors=1"]
+  })
+}
+
+test "with several senders at once and a power failure, every answer is the model's" (seed: u64) {
+  var rng = random.new(seed)
+  sent = samples.traffic(edit rng, 30)
+  arrivals = samples.as_delivered(edit rng, sent)
+  budget = rng.below(4)
+  with_server(() => {
+    for batch in arrivals.chunks(30) {
+      replies = simulate(only: [], () => {
+        tasks.map_index(batch.size, i => tell(samples.report_text(batch[i]), "socket-{i}"))
+      })
+
+      expect replies == batch.map(each => "OK {each.id.machine} {each.id.boot} {each.id.sequence}")
+      power_loss()
+      start([])
+    }
+
+    answers.expect_all(arrivals, budget, line => ask(line))
   })
 }
