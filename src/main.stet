@@ -6,13 +6,26 @@ import cli
 import net
 import system
 import tasks
+import server/auth_throttle
 import server/config
 import server/listener
 import server/saved_state
 import ./intake
+import ./queries
+import ./report
 import ./signing
 import ./state { database }
 import ./talk
+
+// Only a text whose signature has been checked is read as a report.
+claim before report.parse(text) inside intake.handle_datagram {
+  last signing.Signer.verify returned some(signed) and signed == text
+}
+
+// A question is answered only on a connection whose token has been accepted.
+claim before queries.answer(_, _) inside talk.handle_connection {
+  auth_throttle.verify_token_text returned :valid(_)
+}
 
 data Options is cli.Cli {
   reports: net.Address,  // where machines send their reports, over UDP

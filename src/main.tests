@@ -5,7 +5,7 @@ import sha256
 import tasks
 import server/scenarios {
   checkpoint, close, move_clock, power_loss, send_sigterm, set_disk_fault, start, udp_connect_to,
-  write_bytes,
+  wait, write_bytes,
 }
 import ./answers
 import ./samples
@@ -181,5 +181,28 @@ test "with several senders at once and a power failure, every answer is the mode
     }
 
     answers.expect_all(arrivals, budget, line => ask(line))
+  })
+}
+
+test "a stranger who keeps guessing is told nothing of the tokens or the modules" {
+  with_server(() => {
+    expect tell("ERROR m b 1 1000 0 S 1 2 3 0") == "OK m b 1"
+    for size in 0..token.size {
+      guess = token.first_bytes(size)
+      reply = write_bytes("stranger", "LOGIN {guess}\nERRORS S\n", 5s)
+      expect reply.is_closed()
+      expect reply.bytes() == "ERR denied\n"
+      close("stranger")
+    }
+  })
+}
+
+test "a connection is closed after ten idle minutes" {
+  with_server(() => {
+    expect write_bytes("technician", "LOGIN {token}\n", 5s).bytes() == "OK 0\n"
+    wait(10m - 10s)
+    expect not write_bytes("technician", "", 1s).is_closed()
+    wait(20s)
+    expect write_bytes("technician", "", 1s).is_closed()
   })
 }
