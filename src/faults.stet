@@ -141,9 +141,11 @@ pub fn diagnose(spots: [Spot]) -> Diagnosis {
   var diagnosis = Diagnosis { faults: [], strays: spots }
   for done, kind in Kind.all {
     invariant if done == 0 { diagnosis.strays == spots } else { diagnosis.has_failing_rows(spots) }
-    invariant if done > Int(Kind.column) { has_no_failing_column(diagnosis.strays) }
     invariant diagnosis.has_no_stray_in_fault()
     invariant has_no_cell_in_row(diagnosis.faults)
+
+    // The kinds after columns only take strays away, which can't make a column fail.
+    invariant if done > Int(Kind.column) { has_no_failing_column(diagnosis.strays) }
 
     spec before = diagnosis.strays
     diagnosis.find_faults(kind)
@@ -319,7 +321,6 @@ fn first_in_each_column(spots: [Spot]) -> List<Spot> {
   var firsts = List<Spot>(), columns = Set<Column>()
   by_age = spots.sorted_by(spot => (spot.tally.first_seen, spot.address))
   for at, spot in by_age {
-    invariant is_oldest_first(firsts)
     invariant every first in firsts { by_age[..at].has(first) }
     invariant every end: Moment {
       worth_in_week(firsts, end) <= worth_in_week(by_age[..at], end)

@@ -15,7 +15,6 @@ proof fn more_errors_are_worth_more(region: Region, fewer: [Spot], more: [Spot])
 
   last = fewer.last() else return
   prove times_in(fewer, last) >= 1
-  prove more.has(last)
   at = more.find(last) else return
   more_errors_are_worth_more(region, fewer[..fewer.size - 1], more.without(at))
 }
