@@ -61,6 +61,8 @@ pub fn trips(state: State, budget: Size) -> List<Trip> {
 }
 
 fn faults_of(state: State, serial: Serial) -> List<Fault> {
+  // The claims above call this too, so they wouldn't notice if it left a fault out.
+  claim result == diagnose(state.spots(serial)).faults
   claim every fault in result, spot in fault.spots { fault.region.contains(spot.address) }
 
   diagnose(state.spots(serial)).faults

@@ -59,6 +59,11 @@ spec fn State.errors_at(self, key: (Serial, Address)) -> Int {
 
 spec fn State.address_count(self, serial: Serial) -> Int { @tallies.count_in(:under(serial)) }
 
+spec fn adds_report(tally: Tally, so_far: Tally?, time: Moment) -> Bool {
+  tally.reported == (so_far?.reported else 0) + 1
+    and tally.first_seen == min(time, so_far?.first_seen else time)
+}
+
 pub data ModuleFull {}
 
 // A report whose id has been recorded before changes nothing.
@@ -73,6 +78,14 @@ pub fn State.record(edit self, report: Report) {
     } else {
       @errors_at(key) == (old self).errors_at(key)
     }
+  }
+
+  // Whether an address was seen in a storm, and when it first appeared, are evidence of faults.
+  claim if succeeds
+      and not (old @receipts).has(report.id)
+      and report.event is :error(serial, error) {
+    @tallies.row((serial, error.address)) is some(tally)
+      and adds_report(tally, (old @tallies).row((serial, error.address)), report.time)
   }
 
   // Only a new error in a full module is refused.
