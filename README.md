@@ -33,7 +33,7 @@ The module has moved from east to west, and its errors there complete a failing 
     SN42 machine=west slot=7 pages=130,131
     OK 0
 
-REPORT_KEY is shared by the machines, and needs 16 bytes or more. TOKENS has a `name:token` for each technician, with commas between them. The data goes in the folder that DATA names, or else in data/. Nothing is encrypted, so keep both ports on a private network.
+REPORT_KEY is shared by the machines, and needs 16 bytes or more. TOKENS has a `name:token` for each technician, with commas between them. Make tokens random, since guesses from a private address aren't limited. The data goes in the folder that DATA names, or else in data/. Nothing is encrypted, so keep both ports on a private network.
 
 Each address with errors takes about 50 bytes of memory, and a question about a full module takes some 60 MB while it runs. A question that runs out of memory loses its connection.
 
@@ -78,13 +78,32 @@ Send one to a line, beginning with `LOGIN token`. An answer is `OK n` and then n
 | `HISTORY serial` | place that the module has been, oldest first |
 
 ## What's proved, and what's tested
-Proved, about the functions that count, diagnose and plan:
+The proofs go from a parsed report to the saved data, and from there to the lists of pages and trips. They cover calls that return, so they don't rule out a panic or running out of memory, and they take the store's word for what its tables do.
+
+Proved about counting:
+- A new report that's accepted adds its errors under its module's serial, whichever machine sent it, and changes no other address's count.
+- Its id is recognized from then on, and no other id is taken for it. No change to the saved data forgets an id.
+- Recording refuses a report exactly when it's a new error in a full module. That refusal changes nothing, and nor does a repeat.
+- No change lowers an address's count, and each puts as many errors into histories as it counts at addresses. These two are also checked at every save.
+- A reply says `OK` only after the store has said that a change is on disk. That the change records that very report is only tested.
+
+Proved about where modules are:
+- Whatever order the recorded reports arrived in, a module is in a slot exactly when one of them puts it there, and no later one is about that module or that slot.
+- A report extends its module's stay in that slot and boot, and no other stay. Joining stays into a history is only tested.
+
+Proved about faults:
+- A module's errors are all read back, each once, and each ends up in exactly one fault or in the strays.
 - A failing row or column has errors at two addresses or more, and a fault's errors all lie within it.
-- Each error that's diagnosed ends up in exactly one fault or in the strays. An address with repeated errors is never a stray.
-- A new report that's accepted adds its errors under its module's serial, whichever machine sent it, and changes no other address's count. A refused report, or one that's recognized as a repeat, adds none. Recognizing repeats is only tested.
-- The pages to retire never exceed the budget, and each belongs to a failing cell or row.
-- A module justifies a trip exactly when it has a failing bank or column, has more faulty pages than the budget, or is full. Otherwise all of its faulty pages are listed.
+- Every fault has the points or the errors that the table asks for, and a bank's points appeared within 7 days.
+- Every failing row is found, with all of its errors. The strays hold no failing column, and no address with repeated errors.
+- Finding banks is only tested. So is counting only their earliest address in each column, and that banks come before columns, and columns before cells.
 
-Checked at every save: no address's count goes down, and as many errors go into histories as are counted at addresses.
+Proved about repairs:
+- Pages and trips are only for installed modules, and name the slot that each is in.
+- A module's pages never exceed the budget, and each belongs to a failing cell or row. None is listed twice, and no row is half retired.
+- A cell or a row is left out only if the rest of the budget can't pay for it. That a tight budget covers the most errors is only tested, against every subset.
+- An installed module justifies a trip exactly when it has a failing bank, a failing column, more faulty pages than the budget, or is full. The reason is the first of those that's true. Without a trip, all of its faulty pages are listed.
 
-Only tested: that faults are found at the thresholds above (against a slow model), that a tight budget is spent best (against every subset), where modules are, reading their errors back, parsing and printing, signatures and sign-in, and that acknowledged reports survive crashes and power failures.
+Proved about access: a datagram is read as a report only after its signature has been accepted, and a question is answered only after a token has been accepted on that connection. That wrong ones aren't accepted is only tested.
+
+Also only tested: parsing and printing, refusing reports from the future, the limits on connections, and that acknowledged reports survive crashes and power failures. The lines of all six answers are compared with a slow model (src/model.tests), after drawn reports for several modules and machines have been repeated, lost and shuffled. One such test runs the whole server, with many senders at once and power failures. test/storm.py fills a module in the built program.

@@ -34,6 +34,12 @@ test "the error where a row crosses a column belongs to the row" {
     == [(:row(1, 2), 3), (:column(1, 3), 5)]
 }
 
+test "a column that has just enough evidence is withdrawn when a row takes one of its errors" {
+  column = List.filled_by(5, row => spot_at(1, row, 3))
+  expect failing(column) == [:column(1, 3)]
+  expect failing(column + [spot_at(1, 2, 8), spot_at(1, 2, 9)]) == [:row(1, 2)]
+}
+
 test "a bank takes 32 scattered addresses within a week" {
   almost = List.filled_by(31, i => spot_at(1, i, i))
   expect failing(almost) == []
