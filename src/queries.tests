@@ -98,6 +98,14 @@ test "failing banks and columns are listed, and justify trips" {
     == ["OK 2", "B machine=m slot=0 reason=bank", "C machine=m slot=1 reason=column"]
 }
 
+test "years of strays don't hide a bank that then dies within an hour" {
+  day = 86_400
+  strays = List.filled_by(1000, i => "ERROR m {i * day} 0 S 4 {i} {i} 0")
+  burst = List.filled_by(2000, i => "ERROR m {1100 * day + i} 0 S 4 {2000 + i} {i % 1000} 0")
+  expect ask(state_after(strays), "TRIPS 64") == ["OK 0"]
+  expect ask(state_after(strays + burst), "TRIPS 64") == ["OK 1", "S machine=m slot=0 reason=bank"]
+}
+
 // Returns the reports in their order of arrival, and the state after them.
 fn drawn_site(seed: u64, count: Size) -> (List<report.Report>, State) {
   var rng = random.new(seed), state = State.new()
