@@ -109,6 +109,27 @@ spec fn Diagnosis.has_failing_rows(self, spots: [Spot]) -> Bool {
   }
 }
 
+// Errors in 32 columns or more, which all first appeared within a week.
+spec fn is_burst(spots: [Spot]) -> Bool {
+  spots.size >= 32
+    and spots.all_distinct(spot => spot.address.column)
+    and every one in spots, other in spots { one.tally.first_seen - other.tally.first_seen <= 168h }
+}
+
+spec fn is_burst_in(bank: Bank, burst: [Spot], spots: [Spot]) -> Bool {
+  is_burst(burst) and every spot in burst { spots.has(spot) and spot.address.bank == bank }
+}
+
+// A burst outside the failing rows makes its bank a fault, whatever other errors there have been.
+spec fn Diagnosis.has_failing_banks(self, spots: [Spot]) -> Bool {
+  every bank: Bank, burst: List<Spot> {
+    if is_burst_in(bank, burst, spots)
+        and (every spot in burst { not is_failing_line(row_of(spot), spots) }) {
+      any fault in @faults { fault.region == :bank(bank) }
+    }
+  }
+}
+
 spec fn has_no_failing_column(spots: [Spot]) -> Bool {
   every spot in spots { not is_failing_line(column_of(spot), spots) }
 }
@@ -132,8 +153,9 @@ pub fn diagnose(spots: [Spot]) -> Diagnosis {
   // An address that has had several errors is never dismissed as a stray.
   claim every spot in result.strays { spot.tally.reported + spot.tally.suppressed <= 1 }
 
-  // Nor is a failing row or column.
+  // Nor is a failing row, bank or column.
   claim result.has_failing_rows(spots)
+  claim result.has_failing_banks(spots)
   claim has_no_failing_column(result.strays)
 
   claim has_no_cell_in_row(result.faults)

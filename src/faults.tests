@@ -1,3 +1,4 @@
+import random
 import ./model
 import ./samples { scattered, spot_at }
 
@@ -54,6 +55,22 @@ test "a dying bank isn't taken for many columns, nor a long column for a bank" {
 
 test "a stray a day never adds up to a bank" {
   expect failing(List.filled_by(1000, day => spot_at(1, day, day, first_seen: 24h * day))) == []
+}
+
+test "earlier errors never hide a bank that has just enough evidence" (seed: u64, count: u8) {
+  var rng = random.new(seed)
+  in_storm = rng.below(17)
+  week = List.filled_by(32 - in_storm, i => {
+    spot_at(1, i, i, suppressed: if i < in_storm { 9 } else { 0 }, first_seen: 1h * rng.below(169))
+  })
+
+  // These are in the same columns, and each has a row of its own.
+  earlier = List.filled_by(count, i => {
+    spot_at(1, 100 + i, rng.below(32), first_seen: -1s - 1h * rng.below(1 << rng.below(16)))
+  })
+
+  expect failing(week[1..]).all(region => region is :cell(_))
+  expect failing(week + earlier) == [:bank(1)]
 }
 
 test "every error is where the model puts it, and nowhere else" (seed: u64, count: u8) {
