@@ -20,6 +20,7 @@
 ## Other rules
 - PAGES gives a module's whole list, which replaces any earlier one. The collector isn't told what has been retired.
 - Faults are worked out afresh for each question, so strays and cells can later become part of a row, a column or a bank.
+- A bank's 7 days can begin at any address. Those that first appear in the same second are taken in order of row, and then column.
 - A cell within a failing bank or column belongs to that fault, so its page isn't listed while the module waits for its trip. Failing rows still are.
 - The first report that's saved under an id stands. A later one with that id is acknowledged and ignored, even if it differs or is dated in the future, unless it's malformed.
 - The machines' clocks, and not the order of arrival, decide where a module is. Within one second, the greater id wins.

@@ -60,7 +60,7 @@ An address with errors is worth one point, however often it repeats. It's worth 
 | Kind | Evidence | Repair |
 |-|-|-|
 | row | 3 points in one row of a bank | retire 2 pages |
-| bank | 32 points that first appeared within 7 days, counting only the earliest address in each column | a trip |
+| bank | 32 points that first appeared within 7 days, counting only the earliest address of those days in each column | a trip |
 | column | 5 points in one column of a bank | a trip |
 | cell | 2 errors at one address, including suppressed ones | retire 1 page |
 | stray | whatever is left | none |
@@ -96,7 +96,8 @@ Proved about faults:
 - A failing row or column has errors at two addresses or more, and a fault's errors all lie within it.
 - Every fault has the points or the errors that the table asks for, and a bank's points appeared within 7 days.
 - Every failing row is found, with all of its errors. The strays hold no failing column, and no address with repeated errors.
-- Finding banks is only tested. So is counting only their earliest address in each column, and that banks come before columns, and columns before cells.
+- A bank is found if 32 of its columns get new addresses within 7 days, outside failing rows, whatever other errors it has had.
+- Finding a bank from fewer columns in a storm is only tested. So is counting each column just once for a bank, and that columns come before cells.
 
 Proved about repairs:
 - Pages and trips are only for installed modules, and name the slot that each is in.

@@ -117,6 +117,10 @@ spec fn is_burst(spots: [Spot]) -> Bool {
 }
 
 spec fn is_burst_in(bank: Bank, burst: [Spot], spots: [Spot]) -> Bool {
+  claim if result {
+    any spot in spots { spot.address.bank == bank }
+  }
+
   is_burst(burst) and every spot in burst { spots.has(spot) and spot.address.bank == bank }
 }
 
@@ -163,6 +167,13 @@ pub fn diagnose(spots: [Spot]) -> Diagnosis {
   var diagnosis = Diagnosis { faults: [], strays: spots }
   for done, kind in Kind.all {
     invariant if done == 0 { diagnosis.strays == spots } else { diagnosis.has_failing_rows(spots) }
+    invariant if done == Int(Kind.bank) {
+      every spot in spots {
+        diagnosis.strays.has(spot) or is_failing_line(row_of(spot), spots)
+      }
+    }
+
+    invariant if done > Int(Kind.bank) { diagnosis.has_failing_banks(spots) }
     invariant diagnosis.has_no_stray_in_fault()
     invariant has_no_cell_in_row(diagnosis.faults)
 
@@ -207,6 +218,19 @@ fn Diagnosis.find_faults(edit self, kind: Kind) {
 
   claim are_among(@strays, old @strays)
 
+  // Rows take only their own errors, and a burst among the rest makes a bank.
+  claim if kind is :row {
+    every spot in old @strays {
+      @strays.has(spot) or is_failing_line(row_of(spot), old @strays)
+    }
+  }
+
+  claim every bank: Bank, burst: List<Spot> {
+    if kind is :bank and is_burst_in(bank, burst, old @strays) {
+      any fault in @faults { fault.region == :bank(bank) }
+    }
+  }
+
   // The earlier faults stay, and no stray is left in a new one's region.
   claim every fault in old @faults { @faults.has(fault) }
   claim every fault in @faults {
@@ -250,6 +274,22 @@ fn Diagnosis.find_faults(edit self, kind: Kind) {
       (old @faults).has(fault)
         or (suspects[..at].has(fault)
           and every spot in @strays { not fault.region.contains(spot.address) })
+    }
+
+    invariant every done in suspects[..at], spot in done.spots {
+      if kind is :row {
+        @strays.has(spot) or is_failing_line(done.region, old @strays)
+      }
+    }
+
+    invariant every done in suspects[..at], bank: Bank, burst: List<Spot> {
+      if done.region == :bank(bank) and is_burst_in(bank, burst, old @strays) { @faults.has(done) }
+    }
+
+    prove every bank: Bank, burst: List<Spot> {
+      if suspect.region == :bank(bank) and is_burst_in(bank, burst, old @strays) {
+        is_burst_in(bank, burst, suspect.spots)
+      }
     }
 
     if kind.is_failing(suspect.spots) {
@@ -310,10 +350,13 @@ fn Kind.region_at(self, address: Address) -> Region {
 fn Kind.is_failing(self, spots: [Spot]) -> Bool {
   claim if result { is_enough(self, spots) }
   claim if self is :row | :column { result == (is_spread(spots) and is_enough(self, spots)) }
+  claim every bank: Bank, burst: List<Spot> {
+    if self is :bank and is_burst_in(bank, burst, spots) { result }
+  }
 
   match self {
     :row | :column => has_several_addresses(spots) and spots.sum(points) >= @threshold
-    :bank => most_points_in_window(first_in_each_column(spots)) >= @threshold
+    :bank => has_bad_week(spots)
     :cell => spots.any(spot => spot.tally.errors() >= @threshold)
   }
 }
@@ -329,52 +372,48 @@ fn points(spot: Spot) -> Int {
   if spot.tally.suppressed > 0 { 2 } else { 1 }
 }
 
-spec fn is_oldest_first(spots: [Spot]) -> Bool {
-  every i in 0..spots.size, j in i..spots.size {
-    spots[i].tally.first_seen <= spots[j].tally.first_seen
+// Tries the week that begins at each address. Only that week's earliest address in each column
+// counts, which keeps one bad column from passing for a bank.
+fn has_bad_week(spots: [Spot]) -> Bool {
+  claim if result { is_enough(:bank, spots) }
+  claim every bank: Bank, burst: List<Spot> {
+    if is_burst_in(bank, burst, spots) { result }
   }
-}
 
-// Returns them oldest first. Counting only these keeps one bad column from passing for a bank.
-fn first_in_each_column(spots: [Spot]) -> List<Spot> {
-  claim is_oldest_first(result)
-  claim every end: Moment { worth_in_week(result, end) <= worth_in_week(spots, end) }
-
-  var firsts = List<Spot>(), columns = Set<Column>()
   by_age = spots.sorted_by(spot => (spot.tally.first_seen, spot.address))
-  for at, spot in by_age {
-    invariant every first in firsts { by_age[..at].has(first) }
-    invariant every end: Moment {
-      worth_in_week(firsts, end) <= worth_in_week(by_age[..at], end)
+  prove is_oldest_first(by_age)
+
+  var week = List<Spot>()  // This stays short, since the loop ends once it has enough points.
+  for at, first in reverse by_age {
+    invariant every spot in week { by_age[at..].has(spot) }
+    invariant every end: Moment { worth_in_week(week, end) <= worth_in_week(by_age[at..], end) }
+    invariant has_columns_of_first_week(week, by_age[at..])
+    invariant every bank: Bank, burst: List<Spot> { not is_burst_in(bank, burst, by_age[at..]) }
+
+    spec before = week
+    week.retain(later => {
+      later.address.column != first.address.column
+        and later.tally.first_seen - first.tally.first_seen <= bank_window
+    })
+
+    prove every last: Moment { worth_in_week(week, last) <= worth_in_week(before, last) }
+    week.push(first)
+    spec end = first.tally.first_seen + 168h
+    prove week.sum(points) == worth_in_week(week, end)
+    prove by_age[at..] == [first] + by_age[at + 1..]
+    prove every last: Moment {
+      worth_in_week(week, last) <= worth_in_week(by_age[at..], last)
     }
 
-    if columns.add(spot.address.column) { firsts.push(spot) }
-  }
+    prove worth_in_week(by_age[at..], end) <= worth_in_week(by_age, end)
+    prove worth_in_week(by_age, end) == worth_in_week(spots, end)
+    if week.sum(points) >= Kind.bank.threshold { return true }
 
-  firsts
-}
-
-fn most_points_in_window(by_age: [Spot]) -> Int {
-  proved require is_oldest_first(by_age)
-  claim result == 0 or any end: Moment { worth_in_week(by_age, end) >= result }
-
-  var oldest = 0, in_window = 0, most = 0
-  for at, spot in by_age {
-    invariant 0 <= oldest <= at and in_window == by_age[oldest..at].sum(worth)
-    invariant most == 0 or any end: Moment { worth_in_week(by_age, end) >= most }
-
-    in_window += points(spot)
-    while spot.tally.first_seen - by_age[oldest].tally.first_seen > bank_window {
-      invariant 0 <= oldest <= at and in_window == by_age[oldest..at + 1].sum(worth)
-
-      in_window -= points(by_age[oldest])
-      oldest += 1
+    prove has_columns_of_first_week(week, by_age[at..])
+    prove every bank: Bank, burst: List<Spot> { not is_burst_in(bank, burst, by_age[at..]) } by {
+      short_week_begins_no_burst(bank, burst, week, by_age[at..])
     }
-
-    prove in_window == worth_in_week(by_age[oldest..at + 1], spot.tally.first_seen)
-    prove in_window <= worth_in_week(by_age, spot.tally.first_seen)
-    most = max(most, in_window)
   }
 
-  most
+  false
 }

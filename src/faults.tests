@@ -53,6 +53,11 @@ test "a dying bank isn't taken for many columns, nor a long column for a bank" {
   expect failing(List.filled_by(20_000, row => spot_at(1, row, 3))) == [:column(1, 3)]
 }
 
+test "columns that keep spreading for months are still not a bank" {
+  spots = List.filled_by(3000, row => spot_at(1, row, row % 31, first_seen: 1h * row))
+  expect failing(spots) == List.filled_by(31, column => Region.column(1, column))
+}
+
 test "a stray a day never adds up to a bank" {
   expect failing(List.filled_by(1000, day => spot_at(1, day, day, first_seen: 24h * day))) == []
 }

@@ -105,15 +105,15 @@ pub fn regions(spots: [Spot]) -> Map<Address, Region> {
   found
 }
 
-fn has_bad_week(spots: [Spot]) -> Bool {
-  firsts = spots.filter(spot => spots.all(other => {
-    other.address.column != spot.address.column
-      or (spot.tally.first_seen, spot.address.row) <= (other.tally.first_seen, other.address.row)
-  }))
+fn appearance(spot: Spot) -> (Moment, Address) { (spot.tally.first_seen, spot.address) }
 
-  firsts.any(first => {
-    start = first.tally.first_seen
-    points(firsts.filter(spot => start <= spot.tally.first_seen <= start + 168h)) >= 32
+fn has_bad_week(spots: [Spot]) -> Bool {
+  spots.any(first => {
+    end = first.tally.first_seen + 168h
+    week =
+      spots.filter(spot => appearance(first) <= appearance(spot) and spot.tally.first_seen <= end)
+    columns = week.group_by(spot => spot.address.column)
+    points(columns.map((_, column) => column.sorted_by(appearance)[0])) >= 32
   })
 }
 
