@@ -167,13 +167,14 @@ pub fn diagnose(spots: [Spot]) -> Diagnosis {
   var diagnosis = Diagnosis { faults: [], strays: spots }
   for done, kind in Kind.all {
     invariant if done == 0 { diagnosis.strays == spots } else { diagnosis.has_failing_rows(spots) }
+
+    // Banks get every error that the rows left, so a burst among those is still whole.
     invariant if done == Int(Kind.bank) {
       every spot in spots {
         diagnosis.strays.has(spot) or is_failing_line(row_of(spot), spots)
       }
     }
 
-    invariant if done > Int(Kind.bank) { diagnosis.has_failing_banks(spots) }
     invariant diagnosis.has_no_stray_in_fault()
     invariant has_no_cell_in_row(diagnosis.faults)
 
