@@ -81,7 +81,7 @@ Send one to a line, beginning with `LOGIN token`. An answer is `OK n` and then n
 The proofs go from a parsed report to the saved data, and from there to the lists of pages and trips. They cover calls that return, so they don't rule out a panic or running out of memory, and they take the store's word for what its tables do.
 
 Proved about counting:
-- A new report that's accepted adds its errors under its module's serial, whichever machine sent it, and changes no other address's count.
+- A new report that's accepted adds its errors under its module's serial, whichever machine sent it, and changes nothing about any other address.
 - Its id is recognized from then on, and no other id is taken for it. No change to the saved data forgets an id.
 - Recording refuses a report exactly when it's a new error in a full module. That refusal changes nothing, and nor does a repeat.
 - No change lowers an address's count, and each puts as many errors into histories as it counts at addresses. These two are also checked at every save.

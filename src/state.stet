@@ -88,6 +88,12 @@ pub fn State.record(edit self, report: Report) {
       and adds_report(tally, (old @tallies).row((serial, error.address)), report.time)
   }
 
+  // No other address gains or loses evidence, as one would that was saved with a count of 0.
+  claim every key: (Serial, Address) {
+    (report.event is :error(serial, error) and key == (serial, error.address))
+      or @tallies.row(key) == (old @tallies).row(key)
+  }
+
   // Only a new error in a full module is refused.
   claim if (old @receipts).is_valid() {
     fails
