@@ -85,7 +85,7 @@ Proved about counting:
 - Its id is recognized from then on, and no other id is taken for it. No change to the saved data forgets an id.
 - Recording refuses a report exactly when it's a new error in a full module. That refusal changes nothing, and nor does a repeat.
 - No change lowers an address's count, and each puts as many errors into histories as it counts at addresses. These two are also checked at every save.
-- A reply says `OK` only after the store has said that a change is on disk. That the change records that very report is only tested.
+- A reply says `OK` only after that very report was recorded or found to be a repeat, and the store has said that a change is on disk. That the recording is part of that change is only tested.
 
 Proved about where modules are:
 - Whatever order the recorded reports arrived in, a module is in a slot exactly when one of them puts it there, and no later one is about that module or that slot.

@@ -6,7 +6,7 @@ import server/rules
 import server/saved_state
 import ./report { ReportId }
 import ./signing { Signer }
-import ./state { ModuleFull, database }
+import ./state { ModuleFull, State, database }
 
 const max_datagram_size = 512
 
@@ -44,9 +44,11 @@ fn handle_datagram(socket: net.Socket, signer: Signer, datagram: Datagram) {
 
 // Only reports get a reply, since two servers that answered each other's replies would never stop.
 fn respond(text: Str) -> Text? {
-  // A change returns only once it's on disk.
+  // OK means that this very report was recorded. A change returns only once it's on disk.
   claim if result is some(reply) and reply.starts_with("OK") {
-    saved_state.Database.change returned _
+    saved_state.Database.change returned _ and any report.parse(given) returned parsed {
+      given == text and State.record(_, parsed) returned _
+    }
   }
 
   received = report.parse(text) catch e {

@@ -206,3 +206,18 @@ test "a connection is closed after ten idle minutes" {
     expect write_bytes("technician", "", 1s).is_closed()
   })
 }
+
+test "a copy isn't acknowledged on the strength of a report that then fails to be saved" {
+  with_server(() => {
+    text = "ERROR m b 1 1000 0 S 1 2 3 0"
+    set_disk_fault(each(:full, :error))
+    replies = simulate(only: [], () => tasks.map_index(3, i => tell(text, "socket-{i}")))
+    expect replies == ["RETRY m b 1", "RETRY m b 1", "RETRY m b 1"]
+
+    set_disk_fault(:ok)
+    expect tell(text) == "OK m b 1"
+    power_loss()
+    start([])
+    expect ask("ERRORS S") == ["OK 1", "stray bank=1 row=2 column=3 reported=1 suppressed=0"]
+  })
+}
