@@ -93,7 +93,8 @@ Proved about where modules are:
 
 Proved about faults:
 - A module's errors are all read back, each once, and each ends up in exactly one fault or in the strays.
-- A failing row or column has errors at two addresses or more, and a fault's errors all lie within it.
+- A failing row or column has errors at two addresses or more, and a failing bank in two columns or more.
+- A fault's errors all lie within it, and no row, bank, column or cell is found twice.
 - Every fault has the points or the errors that the table asks for, and a bank's points appeared within 7 days.
 - Every failing row is found, with all of its errors. The strays hold no failing column, and no address with repeated errors.
 - A bank is found if 32 of its columns get new addresses within 7 days, outside failing rows, whatever other errors it has had.

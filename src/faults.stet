@@ -74,11 +74,15 @@ spec fn worth_in_week(spots: [Spot], end: Moment) -> Int {
   spots.sum(spot => if 0s <= end - spot.tally.first_seen <= 168h { worth(spot) } else { 0 })
 }
 
+spec fn spans_columns(spots: [Spot]) -> Bool {
+  any one in spots, other in spots { one.address.column != other.address.column }
+}
+
 spec fn is_enough(kind: Kind, spots: [Spot]) -> Bool {
   match kind {
     :row => spots.sum(worth) >= 3
     :column => spots.sum(worth) >= 5
-    :bank => any end: Moment { worth_in_week(spots, end) >= 32 }
+    :bank => (any end: Moment { worth_in_week(spots, end) >= 32 }) and spans_columns(spots)
     :cell => any spot in spots { spot.tally.reported + spot.tally.suppressed >= 2 }
   }
 }
@@ -162,6 +166,8 @@ pub fn diagnose(spots: [Spot]) -> Diagnosis {
   claim result.has_failing_banks(spots)
   claim has_no_failing_column(result.strays)
 
+  // No fault is split over two lines of an answer.
+  claim result.faults.all_distinct(fault => fault.region)
   claim has_no_cell_in_row(result.faults)
 
   var diagnosis = Diagnosis { faults: [], strays: spots }
@@ -177,6 +183,7 @@ pub fn diagnose(spots: [Spot]) -> Diagnosis {
 
     invariant diagnosis.has_no_stray_in_fault()
     invariant has_no_cell_in_row(diagnosis.faults)
+    invariant diagnosis.faults.all_distinct(fault => fault.region)
 
     // The kinds after columns only take strays away, which can't make a column fail.
     invariant if done > Int(Kind.column) { has_no_failing_column(diagnosis.strays) }
@@ -241,6 +248,11 @@ fn Diagnosis.find_faults(edit self, kind: Kind) {
         and every spot in @strays { not fault.region.contains(spot.address) })
   }
 
+  claim if (old self).has_no_stray_in_fault()
+      and (old @faults).all_distinct(fault => fault.region) {
+    @faults.all_distinct(fault => fault.region)
+  }
+
   suspects = kind.suspects(@strays)
   @strays = []
   for at, suspect in suspects {
@@ -275,6 +287,12 @@ fn Diagnosis.find_faults(edit self, kind: Kind) {
       (old @faults).has(fault)
         or (suspects[..at].has(fault)
           and every spot in @strays { not fault.region.contains(spot.address) })
+    }
+
+    invariant if (old self).has_no_stray_in_fault()
+        and (old @faults).all_distinct(fault => fault.region) {
+      @faults.all_distinct(fault => fault.region)
+        and every fault in @faults, later in suspects[at..] { fault.region != later.region }
     }
 
     invariant every done in suspects[..at], spot in done.spots {
@@ -388,6 +406,7 @@ fn has_bad_week(spots: [Spot]) -> Bool {
   for at, first in reverse by_age {
     invariant every spot in week { by_age[at..].has(spot) }
     invariant every end: Moment { worth_in_week(week, end) <= worth_in_week(by_age[at..], end) }
+    invariant week.all_distinct(spot => spot.address.column)
     invariant has_columns_of_first_week(week, by_age[at..])
     invariant every bank: Bank, burst: List<Spot> { not is_burst_in(bank, burst, by_age[at..]) }
 
@@ -397,18 +416,15 @@ fn has_bad_week(spots: [Spot]) -> Bool {
         and later.tally.first_seen - first.tally.first_seen <= bank_window
     })
 
-    prove every last: Moment { worth_in_week(week, last) <= worth_in_week(before, last) }
+    prove every end: Moment { worth_in_week(week, end) <= worth_in_week(before, end) }
     week.push(first)
-    spec end = first.tally.first_seen + 168h
-    prove week.sum(points) == worth_in_week(week, end)
     prove by_age[at..] == [first] + by_age[at + 1..]
-    prove every last: Moment {
-      worth_in_week(week, last) <= worth_in_week(by_age[at..], last)
-    }
+    prove every end: Moment { worth_in_week(week, end) <= worth_in_week(by_age[at..], end) }
 
-    prove worth_in_week(by_age[at..], end) <= worth_in_week(by_age, end)
-    prove worth_in_week(by_age, end) == worth_in_week(spots, end)
-    if week.sum(points) >= Kind.bank.threshold { return true }
+    if week.sum(points) >= Kind.bank.threshold {
+      proof full_week_is_enough(week, by_age, at)
+      return true
+    }
 
     prove has_columns_of_first_week(week, by_age[at..])
     prove every bank: Bank, burst: List<Spot> { not is_burst_in(bank, burst, by_age[at..]) } by {

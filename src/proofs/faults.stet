@@ -54,3 +54,21 @@ proof fn short_week_begins_no_burst(bank: Bank, burst: [Spot], week: [Spot], by_
     pigeonhole(burst, spot => spot.address.column, week.map(spot => spot.address.column))
   }
 }
+
+proof fn full_week_is_enough(week: [Spot], by_age: [Spot], at: Size) {
+  require at < by_age.size, is_oldest_first(by_age)
+  require week.sum(worth) >= 32, week.all_distinct(spot => spot.address.column)
+  require every spot in week {
+    by_age[at..].has(spot) and spot.tally.first_seen - by_age[at].tally.first_seen <= 168h
+  }
+
+  require every end: Moment { worth_in_week(week, end) <= worth_in_week(by_age[at..], end) }
+  claim is_enough(:bank, by_age)
+
+  last = by_age[at].tally.first_seen + 168h
+  prove week.sum(worth) == worth_in_week(week, last)
+  prove worth_in_week(by_age[at..], last) <= worth_in_week(by_age, last)
+  prove week.size > 1
+  prove week[0].address.column != week[1].address.column
+  prove by_age.has(week[0]) and by_age.has(week[1])
+}
