@@ -35,7 +35,7 @@ The module has moved from east to west, and its errors there complete a failing 
 
 REPORT_KEY is shared by the machines, and needs 16 bytes or more. TOKENS has a `name:token` for each technician, with commas between them. Make tokens random, since guesses from a private address aren't limited. The data goes in the folder that DATA names, or else in data/. Nothing is encrypted, so keep both ports on a private network.
 
-Each address with errors takes about 50 bytes of memory, and a question about a full module takes some 60 MB while it runs. A question that runs out of memory loses its connection.
+Each address with errors takes about 50 bytes of memory, and a question about a full module takes some 60 MB while it runs. Each gap that a lost or refused report leaves in a boot's numbers takes about 22 bytes, and nothing is ever freed. A question that runs out of memory loses its connection, and PAGES and TRIPS read every installed module, so leave room for a full one.
 
 ## The layout
 A module has 32 banks of 131,072 rows of 1,024 columns, all counted from 0. A row fills two pages of 4 KiB. Within its module, an address is in page `(row * 32 + bank) * 2 + column / 512`.
@@ -49,6 +49,7 @@ A datagram has at most 512 bytes: the HMAC-SHA-256 of its text under REPORT_KEY,
 
 - `machine`, `boot` and `serial` have 1 to 64 letters, digits, `-`, `_` or `.`. `time` is in Unix seconds, and `slot` is from 0 to 255.
 - `machine boot sequence` is the report's id. A machine picks a new `boot` whenever its reporter starts, and numbers its reports consecutively from there.
+- A machine has to set its clock before it reports, since the reports' times decide where modules are.
 - `suppressed` is how many of the module's errors went unreported since its last report, up to 4,294,967,295.
 - A machine sends HOLDS or EMPTY for each slot when it starts. That's how the collector learns that a quiet module has moved, or that a bad one is gone.
 

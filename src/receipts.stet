@@ -3,7 +3,7 @@ import server/store
 import ./report { Name, ReportId, Sequence }
 
 // Each row is a run of consecutive numbers, from the one in its key through the one in its value.
-// So once all of a boot's reports have arrived, they take a single row.
+// So a boot's reports take a single row, and one more for each gap left by lost or refused ones.
 pub type Receipts { runs: store.Table<(Name, Name, Sequence), Sequence> = store.Table() }
 
 pub Receipts is store.Tables
