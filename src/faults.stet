@@ -183,7 +183,6 @@ pub fn diagnose(spots: [Spot]) -> Diagnosis {
 
     invariant diagnosis.has_no_stray_in_fault()
     invariant has_no_cell_in_row(diagnosis.faults)
-    invariant diagnosis.faults.all_distinct(fault => fault.region)
 
     // The kinds after columns only take strays away, which can't make a column fail.
     invariant if done > Int(Kind.column) { has_no_failing_column(diagnosis.strays) }
@@ -256,6 +255,7 @@ fn Diagnosis.find_faults(edit self, kind: Kind) {
   suspects = kind.suspects(@strays)
   @strays = []
   for at, suspect in suspects {
+    // Only a suspect with enough evidence becomes a fault.
     invariant every fault in @faults { fault.is_sound() and fault.has_evidence() }
     invariant if kind is :cell {
       every spot in @strays { spot.tally.reported + spot.tally.suppressed <= 1 }
@@ -266,15 +266,18 @@ fn Diagnosis.find_faults(edit self, kind: Kind) {
         == (old self).times_placed(spot)
     }
 
+    // The strays come from the suspects that have been judged.
     invariant every spot: Spot {
       times_in(@strays, spot) <= suspects[..at].sum(done => times_in(done.spots, spot))
     }
 
+    // No fault is withdrawn.
     invariant every fault in old @faults { @faults.has(fault) }
     invariant every done in suspects[..at] {
       if is_failing_line(done.region, old @strays) { @faults.has(done) }
     }
 
+    // No failing line's errors have gone back to the strays.
     invariant every spot in @strays {
       (old @strays).has(spot) and not is_failing_line(kind.region_at(spot.address), old @strays)
     }

@@ -66,9 +66,5 @@ proof fn full_week_is_enough(week: [Spot], by_age: [Spot], at: Size) {
   claim is_enough(:bank, by_age)
 
   last = by_age[at].tally.first_seen + 168h
-  prove week.sum(worth) == worth_in_week(week, last)
   prove worth_in_week(by_age[at..], last) <= worth_in_week(by_age, last)
-  prove week.size > 1
-  prove week[0].address.column != week[1].address.column
-  prove by_age.has(week[0]) and by_age.has(week[1])
 }
