@@ -50,6 +50,7 @@ A datagram has at most 512 bytes: the HMAC-SHA-256 of its text under REPORT_KEY,
 - `machine`, `boot` and `serial` have 1 to 64 letters, digits, `-`, `_` or `.`. `time` is in Unix seconds, and `slot` is from 0 to 255.
 - `machine boot sequence` is the report's id. A machine picks a new `boot` whenever its reporter starts, and numbers its reports consecutively from there.
 - A machine has to set its clock before it reports, since the reports' times decide where modules are.
+- The collector's own clock must be right. While it's over five minutes slow, every fresh report is refused as from the future, and is lost.
 - `suppressed` is how many of the module's errors went unreported since its last report, up to 4,294,967,295.
 - A machine sends HOLDS or EMPTY for each slot when it starts. That's how the collector learns that a quiet module has moved, or that a bad one is gone.
 
