@@ -145,3 +145,48 @@ test "the drawn sites reach every kind of fault and of answer" {
     expect lines.any(line => line.contains(part))
   }
 }
+
+// Reports of errors in slot 0 of m, at addresses written as "bank row column".
+fn single_errors(serial: Str, addresses: [Text]) -> List<Text> {
+  addresses.map(address => "ERROR m 1700000000 0 {serial} {address} 0")
+}
+
+fn noisy_cell() -> List<Text> { ["ERROR m 1700000000 0 S 0 9 7 1000"] }
+
+fn noisy_column() -> List<Text> {
+  noisy_cell() + single_errors("S", ["0 100 7", "0 101 7", "0 102 7"])
+}
+
+test "a noisy page stays listed when its column fails" {
+  expect ask(state_after(noisy_cell()), "PAGES 64") == ["OK 1", "S machine=m slot=0 pages=576"]
+
+  state = state_after(noisy_column())
+  expect ask(state, "PAGES 64") == ["OK 1", "S machine=m slot=0 pages=576"]
+  expect ask(state, "TRIPS 64") == ["OK 1", "S machine=m slot=0 reason=column"]
+  expect ask(state, "FAULTS S") == [
+    "OK 2",
+    "column bank=0 column=7 addresses=4 reported=4 suppressed=1000",
+    "strays addresses=0 reported=0 suppressed=0",
+  ]
+}
+
+test "a column's noisy page competes with rows and cells for a tight budget" {
+  row_and_cell = single_errors("S", ["1 2 3", "1 2 4", "1 2 5", "2 0 600", "2 0 600"])
+  state = state_after(noisy_column() + row_and_cell)
+  expect ask(state, "PAGES 0") == ["OK 0"]
+  for (budget, pages) in [(1, "576"), (2, "5,576"), (3, "130,131,576"), (4, "5,130,131,576")] {
+    expect ask(state, "PAGES {budget}") == ["OK 1", "S machine=m slot=0 pages={pages}"]
+  }
+
+  expect ask(state, "TRIPS {each(0..5)}") == ["OK 1", "S machine=m slot=0 reason=column"]
+}
+
+test "an address in a failing bank earns its page with its second error" {
+  bank = single_errors("B", List.filled_by(32, i => "0 {i} {i}"))
+  expect ask(state_after(bank), "TRIPS 64") == ["OK 1", "B machine=m slot=0 reason=bank"]
+  expect ask(state_after(bank), "PAGES 64") == ["OK 0"]
+
+  state = state_after(bank + single_errors("B", ["0 5 5"]))
+  expect ask(state, "PAGES 64") == ["OK 1", "B machine=m slot=0 pages=320"]
+  expect ask(state, "ERRORS B").has("bank bank=0 row=5 column=5 reported=2 suppressed=0")
+}
