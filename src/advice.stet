@@ -27,6 +27,20 @@ pub fn retirements(state: State, budget: Size) -> List<Retirement> {
     }
   }
 
+  // Trip or no trip, a budget that can pay for all of a module's pages leaves no noisy one in use.
+  claim every serial: Serial {
+    if state.whereabouts.place_of(serial) is not none
+        and repair.pays_for_all(budget, faults_of(state, serial)) {
+      every spot in state.spots(serial) {
+        if spot.is_noisy() {
+          any retirement in result {
+            retirement.serial == serial and retirement.pages.has(spot.address.page())
+          }
+        }
+      }
+    }
+  }
+
   claim every serial: Serial {
     if state.whereabouts.place_of(serial) is not none
         and pages_to_retire(faults_of(state, serial), budget).size > 0 {

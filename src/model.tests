@@ -132,9 +132,11 @@ pub fn repairs(spots: [Spot]) -> Map<List<Int>, Int> {
   found = regions(spots)
   var covered = Map<List<Int>, Int>()
   for spot in spots {
-    pages = pages_of(found.get(spot.address) else continue)
-    if not pages.is_empty() {
-      covered.get_or_insert(pages, 0) += spot.tally.reported + spot.tally.suppressed
+    errors = spot.tally.reported + spot.tally.suppressed
+    if found.get(spot.address) is some(:row(bank, row)) {
+      covered.get_or_insert(pages_of(:row(bank, row)), 0) += errors
+    } else if errors >= 2 {
+      covered.get_or_insert(pages_of(:cell(spot.address)), 0) += errors
     }
   }
 

@@ -65,6 +65,21 @@ spec fn is_faulty(faults: [Fault], page: Page) -> Bool {
   any fault in faults { pages_of(fault.region).has(page) }
 }
 
+// A failing cell or row earns its pages. In a column or a bank, each noisy address earns its own.
+spec fn is_earned(faults: [Fault], page: Page) -> Bool {
+  is_faulty(faults, page) or any fault in faults, spot in fault.spots {
+    fault.region is :column(_, _) | :bank(_) and spot.is_noisy() and spot.address.page() == page
+  }
+}
+
+pub spec fn pays_for_all(budget: Int, faults: [Fault]) -> Bool {
+  any pages: List<Page> {
+    pages.size <= budget and every page: Page {
+      if is_earned(faults, page) { pages.has(page) }
+    }
+  }
+}
+
 spec fn retires(pages: [Page], fault: Fault) -> Bool {
   every page in pages_of(fault.region) { pages.has(page) }
 }

@@ -1,5 +1,5 @@
 import ./faults { diagnose }
-import ./samples { spot_at }
+import ./samples { scattered, spot_at }
 import ./tally { Spot }
 
 type Few = Int where 0 <= it < 16
@@ -30,6 +30,14 @@ test "a column or a bank justifies a trip whatever the budget, and uses none of 
   bank = diagnose(List.filled_by(32, i => spot_at(1, i, i))).faults
   expect trip_reason(bank, 1 << 40) == :bank
   expect pages_to_retire(bank, 1 << 40) == []
+}
+
+test "with budget to spare, more errors never put a page back into use" (seed: u64, count: u8) {
+  spots = scattered(seed, count, side: each(8, 32, 128))
+  earlier = pages_to_retire(diagnose(spots[..spots.size / 2]).faults, 1 << 40)
+  later = pages_to_retire(diagnose(spots).faults, 1 << 40)
+  expect earlier.all(page => later.has(page))
+  expect spots.all(spot => spot.tally.errors() == 1 or later.has(spot.address.page()))
 }
 
 test "a tight budget covers the most errors, with the fewest pages" (
