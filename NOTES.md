@@ -2,7 +2,6 @@
 
 ## Open questions
 - **Can a machine report before its clock is set?** Here its reports are believed. If it boots in 1970 after a swap, the new module shows as `removed`, and PAGES and TRIPS keep naming the old one, until that slot is reported with the right time. That stay then comes first in HISTORY. The alternative is to refuse reports over some age, which would also lose ones that are really that late.
-- **Should a retired cell stay retired while its module waits for a trip?** Here its page leaves PAGES once the cell joins a column or a bank, however noisy it was. The alternative is to spend spare budget on such cells.
 - **Are serial numbers unique?** Here they're trusted. Modules that share one, such as `0000`, have their errors pooled, and all the pages go to whichever slot reported last. The alternative is to refuse known placeholders.
 - **Should a short token stop the collector from starting, as a short key does?** Here it only logs a warning. Guesses from a private address aren't limited, so four digits fall in under a second.
 
@@ -14,6 +13,7 @@
 5. I'm never told to retire more pages than my budget, or a page that has no fault.
 6. Unless a module is full, I'm never sent to the site for its strays, or for faults that my budget can retire.
 7. No fault in an installed module is passed over: its pages are listed, or the module justifies a trip.
+8. When the budget can pay for all of a module's pages, every address of an installed module that has had repeated errors is in a listed page, whatever fault it belongs to.
 
 ## Other rules
 - The budget is for each module. PAGES gives a module's whole list, which replaces any earlier one. The collector isn't told what has been retired.
@@ -22,7 +22,8 @@
 - Suppressed errors go to the address that reports them. So two addresses in a storm make a row, even a stuck cell and one stray.
 - A row's errors are no evidence for a column or a bank, even if that calls off a trip. Otherwise a few retirable rows would cost one.
 - A bank's 7 days can begin at any address. Those that first appear in the same second are taken in order of row, and then column.
-- A cell within a failing bank or column belongs to that fault, so its page isn't listed while the module waits for its trip. Failing rows still are.
+- A noisy address within a failing bank or column belongs to that fault in FAULTS and ERRORS. Retiring its page never calls off the trip.
+- A tight budget may be spent on any of several equally good lists, and other errors can change which.
 - A report from the future is given up, and isn't retried.
 - A counted report always gets `OK`. The first that's saved under an id stands. A later one with that id is acknowledged and ignored, even if it differs or is dated in the future, unless it's malformed.
 - The machines' clocks, and not the order of arrival, decide where a module is. Within one second, the greater id wins.

@@ -35,7 +35,7 @@ The module has moved from east to west, and its errors there complete a failing 
 
 REPORT_KEY is shared by the machines, and needs 16 bytes or more. TOKENS has a `name:token` for each technician, with commas between them. Make tokens random, since guesses from a private address aren't limited. The data goes in the folder that DATA names, or else in data/. Nothing is encrypted, so keep both ports on a private network.
 
-Each address with errors takes about 50 bytes of memory, and a question about a full module takes some 60 MB while it runs. Each gap that a lost or refused report leaves in a boot's numbers takes about 22 bytes, and nothing is ever freed. A question that runs out of memory loses its connection, and PAGES and TRIPS read every installed module, so leave room for a full one.
+Each address with errors takes about 50 bytes of memory, and a question about a full module takes up to some 90 MB while it runs. Each gap that a lost or refused report leaves in a boot's numbers takes about 22 bytes, and nothing is ever freed. A question that runs out of memory loses its connection, and PAGES and TRIPS read every installed module, so leave room for a full one.
 
 ## The layout
 A module has 32 banks of 131,072 rows of 1,024 columns, all counted from 0. A row fills two pages of 4 KiB. Within its module, an address is in page `(row * 32 + bank) * 2 + column / 512`.
@@ -67,12 +67,14 @@ An address with errors is worth one point, however often it repeats. It's worth 
 | cell | 2 errors at one address, including suppressed ones | retire 1 page |
 | stray | whatever is left | none |
 
+An address with 2 errors or more, including suppressed ones, is *noisy*. In a failing column or bank, a noisy address has its page listed just as a cell would, and competes for a tight budget by its own errors. An address there with one error earns no page.
+
 ## Questions
 Send one to a line, beginning with `LOGIN token`. An answer is `OK n` and then n lines. Or it's `ERR unknown-module` or `ERR busy`, or else `ERR denied` or `ERR malformed`, which close the connection.
 
 | Question | A line for each |
 |-|-|
-| `PAGES budget` | installed module with pages to retire, and those pages. `budget` is the most for each module. If they don't all fit, it picks the whole faults that cover the most errors |
+| `PAGES budget` | installed module with pages to retire, and those pages. `budget` is the most for each module. If they don't all fit, it picks the whole rows, cells and noisy addresses that cover the most errors |
 | `TRIPS budget` | installed module to replace, because of a `bank`, a `column`, more faulty pages than the `budget`, or being `full` |
 | `MODULES` | module, with its place or `removed`, and its count of errors |
 | `FAULTS serial` | fault, and a last line for the strays |
@@ -104,8 +106,9 @@ Proved about faults:
 
 Proved about repairs:
 - Pages and trips are only for installed modules, and name the slot that each is in.
-- A module's pages never exceed the budget, and each belongs to a failing cell or row. None is listed twice, and no row is half retired.
-- A cell or a row is left out only if the rest of the budget can't pay for it. That a tight budget covers the most errors is only tested, against every subset.
+- A module's pages never exceed the budget, and each belongs to a failing cell or row, or to a noisy address in a failing column or bank. None is listed twice, and no row is half retired.
+- When the budget can pay for all of an installed module's pages, every noisy address is in a listed page, whatever fault it belongs to.
+- A cell, a row or a noisy address is left out only if the rest of the budget can't pay for it. That a tight budget covers the most errors is only tested, against every subset.
 - An installed module justifies a trip exactly when it has a failing bank, a failing column, more faulty pages than the budget, or is full. The reason is the first of those that's true. Without a trip, all of its faulty pages are listed.
 
 Proved about access: a datagram is read as a report only after its signature has been accepted, and a question is answered only after a token has been accepted on that connection. That wrong ones aren't accepted is only tested.

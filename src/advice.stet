@@ -1,6 +1,6 @@
 // What technicians are told to do about the installed modules.
 import ./faults { Fault, diagnose }
-import ./layout { Page }
+import ./layout { Address, Page }
 import ./repair { TripReason, pages_to_retire, trip_reason }
 import ./report { Serial }
 import ./state { State }
@@ -28,15 +28,12 @@ pub fn retirements(state: State, budget: Size) -> List<Retirement> {
   }
 
   // Trip or no trip, a budget that can pay for all of a module's pages leaves no noisy one in use.
-  claim every serial: Serial {
+  claim every serial: Serial, address: Address {
     if state.whereabouts.place_of(serial) is not none
-        and repair.pays_for_all(budget, faults_of(state, serial)) {
-      every spot in state.spots(serial) {
-        if spot.is_noisy() {
-          any retirement in result {
-            retirement.serial == serial and retirement.pages.has(spot.address.page())
-          }
-        }
+        and repair.pays_for_all(budget, faults_of(state, serial))
+        and state.errors_at((serial, address)) >= 2 {
+      any retirement in result {
+        retirement.serial == serial and retirement.pages.has(address.page())
       }
     }
   }
@@ -78,6 +75,9 @@ fn faults_of(state: State, serial: Serial) -> List<Fault> {
   // The claims above call this too, so they wouldn't notice if it left a fault out.
   claim result == diagnose(state.spots(serial)).faults
   claim every fault in result, spot in fault.spots { fault.region.contains(spot.address) }
+  claim every address: Address {
+    if state.errors_at((serial, address)) >= 2 { repair.is_earned(result, address.page()) }
+  }
 
   diagnose(state.spots(serial)).faults
 }

@@ -28,6 +28,9 @@ pub fn Region.kind(self) -> Kind {
   }
 }
 
+// Whether it has a page in every row, and so can't be retired.
+pub fn Region.is_wide(self) -> Bool { self is :column(_, _) | :bank(_) }
+
 pub data Fault { region: Region, spots: List<Spot> }
 
 pub fn Fault.errors(self) -> Int {
@@ -149,6 +152,13 @@ pub spec fn has_no_cell_in_row(faults: [Fault]) -> Bool {
   }
 }
 
+// Nor is any error of a failing column or bank.
+pub spec fn has_no_wide_fault_in_row(faults: [Fault]) -> Bool {
+  every one in faults, other in faults, spot in one.spots {
+    if one.region.is_wide() { other.region != row_of(spot) }
+  }
+}
+
 // Takes one spot for each address.
 pub fn diagnose(spots: [Spot]) -> Diagnosis {
   // No error is dropped, made up or put in two places.
@@ -160,6 +170,11 @@ pub fn diagnose(spots: [Spot]) -> Diagnosis {
 
   // An address that has had several errors is never dismissed as a stray.
   claim every spot in result.strays { spot.tally.reported + spot.tally.suppressed <= 1 }
+  claim every spot in spots {
+    if spot.is_noisy() {
+      any fault in result.faults { fault.spots.has(spot) }
+    }
+  }
 
   // Nor is a failing row, bank or column.
   claim result.has_failing_rows(spots)
@@ -169,6 +184,7 @@ pub fn diagnose(spots: [Spot]) -> Diagnosis {
   // No fault is split over two lines of an answer.
   claim result.faults.all_distinct(fault => fault.region)
   claim has_no_cell_in_row(result.faults)
+  claim has_no_wide_fault_in_row(result.faults)
 
   var diagnosis = Diagnosis { faults: [], strays: spots }
   for done, kind in Kind.all {
@@ -181,8 +197,11 @@ pub fn diagnose(spots: [Spot]) -> Diagnosis {
       }
     }
 
+    invariant if done > Int(Kind.bank) { diagnosis.has_failing_banks(spots) }
     invariant diagnosis.has_no_stray_in_fault()
+    invariant if done == 0 { diagnosis.faults.is_empty() }
     invariant has_no_cell_in_row(diagnosis.faults)
+    invariant has_no_wide_fault_in_row(diagnosis.faults)
 
     // The kinds after columns only take strays away, which can't make a column fail.
     invariant if done > Int(Kind.column) { has_no_failing_column(diagnosis.strays) }
@@ -245,6 +264,10 @@ fn Diagnosis.find_faults(edit self, kind: Kind) {
       or (fault.region.kind() == kind
         and (any spot in old @strays { fault.region.contains(spot.address) })
         and every spot in @strays { not fault.region.contains(spot.address) })
+  }
+
+  claim every fault in @faults, spot in fault.spots {
+    (old @faults).has(fault) or (old @strays).has(spot)
   }
 
   claim if (old self).has_no_stray_in_fault()

@@ -1,8 +1,9 @@
 // Picks the smallest useful repair for one module: nothing, some retired pages, or a trip.
 part proofs/repair
 
-import ./faults { Fault, Region, has_no_cell_in_row }
+import ./faults { Fault, Kind, Region, has_no_cell_in_row, has_no_wide_fault_in_row }
 import ./layout { Address, Page, pages_per_row }
+import ./tally { Spot }
 
 // A column or a bank has a page in every row, so only a new module mends it. `budget` means that
 // the module's cells and rows take more pages than may be retired, and `full` that it has had
@@ -33,11 +34,11 @@ spec fn are_retirable(faults: [Fault]) -> Bool {
   every fault in faults { fault.region is :cell(_) | :row(_, _) }
 }
 
-// Returns the pages of every failing cell and row, or the most useful of them if they don't all
-// fit.
+// Returns the pages of every failing cell and row, and of every noisy address in a failing column
+// or bank, or the most useful of them if they don't all fit.
 pub fn pages_to_retire(faults: [Fault], budget: Size) -> List<Page> {
   claim result.size <= budget
-  claim every page in result { is_faulty(faults, page) }
+  claim every page in result { is_earned(faults, page) }
 
   // Unless there's a trip, every faulty page is retired.
   claim every page: Page {
@@ -50,25 +51,86 @@ pub fn pages_to_retire(faults: [Fault], budget: Size) -> List<Page> {
     }
   }
 
+  // Even if there is one, no page is held back from a budget that can pay for them all.
+  claim every page: Page {
+    if pays_for_all(budget, faults) and is_earned(faults, page) { result.has(page) }
+  }
+
   // No page is listed twice, and no row is left half retired.
+  claim if keeps_rows_apart(faults) { result.all_distinct(page => page) }
+  claim if keeps_rows_apart(faults) { splits_no_fault(result, faults) }
+
+  // A fault or a noisy address is left out only if what remains of the budget can't pay for it.
+  claim leaves_no_room(result, faults, budget)
+  claim leaves_no_room(result, noisy_cells(faults), budget)
+
+  all = faults + noisy_cells(faults)
+  prove every page: Page { is_faulty(all, page) == is_earned(faults, page) }
+  prove if are_retirable(faults) { all == faults }
+  prove if keeps_rows_apart(faults) { has_no_cell_in_row(all) }
+  pages_within(all, budget)
+}
+
+fn pages_within(faults: [Fault], budget: Size) -> List<Page> {
+  claim result.size <= budget
+  claim every page in result { is_faulty(faults, page) }
+  claim every page: Page {
+    if pages_needed(faults).size <= budget and is_faulty(faults, page) { result.has(page) }
+  }
+
+  claim every enough: List<Page> {
+    if enough.size <= budget and has_faulty_pages(enough, faults) {
+      has_faulty_pages(result, faults)
+    }
+  }
+
   claim if has_no_cell_in_row(faults) { result.all_distinct(page => page) }
   claim if has_no_cell_in_row(faults) { splits_no_fault(result, faults) }
-
-  // A fault is left out only if what remains of the budget can't pay for it.
   claim leaves_no_room(result, faults, budget)
 
   needed = pages_needed(faults)
+  prove every enough: List<Page> {
+    if has_faulty_pages(enough, faults) { needed.size <= enough.size }
+  } by {
+    pigeonhole(needed.keys(), page => page, enough)
+  }
+
   if needed.size <= budget { needed.keys() } else { most_useful_pages(faults, budget) }
 }
+
+// Returns a cell for each address of a failing column or bank that would be one by itself.
+fn noisy_cells(faults: [Fault]) -> List<Fault> {
+  claim every cell in result {
+    any fault in faults, spot in fault.spots {
+      fault.region.is_wide() and spot.is_noisy() and cell == cell_at(spot)
+    }
+  }
+
+  claim every fault in faults, spot in fault.spots {
+    if fault.region.is_wide() and spot.is_noisy() { result.has(cell_at(spot)) }
+  }
+
+  var cells = List<Fault>()
+  for fault in faults {
+    if not fault.region.is_wide() { continue }
+    for spot in fault.spots {
+      if spot.tally.errors() >= Kind.cell.threshold { cells.push(cell_at(spot)) }
+    }
+  }
+
+  cells
+}
+
+fn cell_at(spot: Spot) -> Fault { Fault { region: :cell(spot.address), spots: [spot] } }
 
 spec fn is_faulty(faults: [Fault], page: Page) -> Bool {
   any fault in faults { pages_of(fault.region).has(page) }
 }
 
 // A failing cell or row earns its pages. In a column or a bank, each noisy address earns its own.
-spec fn is_earned(faults: [Fault], page: Page) -> Bool {
+pub spec fn is_earned(faults: [Fault], page: Page) -> Bool {
   is_faulty(faults, page) or any fault in faults, spot in fault.spots {
-    fault.region is :column(_, _) | :bank(_) and spot.is_noisy() and spot.address.page() == page
+    fault.region.is_wide() and spot.is_noisy() and spot.address.page() == page
   }
 }
 
@@ -78,6 +140,16 @@ pub spec fn pays_for_all(budget: Int, faults: [Fault]) -> Bool {
       if is_earned(faults, page) { pages.has(page) }
     }
   }
+}
+
+spec fn has_faulty_pages(pages: [Page], faults: [Fault]) -> Bool {
+  every page: Page {
+    if is_faulty(faults, page) { pages.has(page) }
+  }
+}
+
+spec fn keeps_rows_apart(faults: [Fault]) -> Bool {
+  has_no_cell_in_row(faults) and has_no_wide_fault_in_row(faults)
 }
 
 spec fn retires(pages: [Page], fault: Fault) -> Bool {

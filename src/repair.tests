@@ -22,7 +22,7 @@ test "two cells in one page cost one page" {
   expect pages_to_retire(diagnose([spot_at(0, 0, 9, reported: 3)]).faults + found, 1) == [64]
 }
 
-test "a column or a bank justifies a trip whatever the budget, and uses none of it" {
+test "a column or a bank justifies a trip whatever the budget, and its single errors use none of it" {
   column = diagnose(List.filled_by(5, row => spot_at(1, row, 3)) + bad_row(0, 3)).faults
   expect trip_reason(column, 1 << 40) == :column
   expect pages_to_retire(column, 1 << 40) == [0, 1]
@@ -30,6 +30,20 @@ test "a column or a bank justifies a trip whatever the budget, and uses none of 
   bank = diagnose(List.filled_by(32, i => spot_at(1, i, i))).faults
   expect trip_reason(bank, 1 << 40) == :bank
   expect pages_to_retire(bank, 1 << 40) == []
+}
+
+test "a noisy address in a column competes by its own errors, and not by the column's" {
+  column = List.filled_by(5, row => spot_at(0, row, 3, reported: 2 + row))
+  found = diagnose(column + [spot_at(1, 0, 0, reported: 7)]).faults
+  expect pages_to_retire(found, 1) == [2]
+  expect pages_to_retire(found, 2).sorted() == [2, 256]
+}
+
+test "a noisy address in a column and a cell in the same page cost one page" {
+  column = List.filled_by(5, row => spot_at(0, row, 3, reported: if row == 0 { 2 } else { 1 }))
+  found = diagnose(column + [spot_at(0, 0, 4, reported: 2), spot_at(1, 0, 0, reported: 3)]).faults
+  expect pages_to_retire(found, 1) == [0]
+  expect pages_to_retire(found, 2).sorted() == [0, 2]
 }
 
 test "with budget to spare, more errors never put a page back into use" (seed: u64, count: u8) {

@@ -53,7 +53,7 @@ pub State is saved_state.Stored {
   }
 }
 
-spec fn State.errors_at(self, key: (Serial, Address)) -> Int {
+pub spec fn State.errors_at(self, key: (Serial, Address)) -> Int {
   if @tallies.row(key) is some(tally) { tally.reported + tally.suppressed } else { 0 }
 }
 
