@@ -50,9 +50,9 @@ fn ask(line: Str) -> List<Text> {
 
 test "acknowledged errors are added up by address, and survive a power failure" {
   with_server(() => {
-    expect tell("ERROR m b 1 1000 0 S 1 2 3 0") == "OK m b 1"
-    expect tell("ERROR m b 2 1001 0 S 1 2 3 40") == "OK m b 2"
-    expect tell("ERROR m b 3 1001 1 S2 1 2 3 0") == "OK m b 3"
+    expect tell("ERROR m b 1 1700000000 0 S 1 2 3 0") == "OK m b 1"
+    expect tell("ERROR m b 2 1700000001 0 S 1 2 3 40") == "OK m b 2"
+    expect tell("ERROR m b 3 1700000001 1 S2 1 2 3 0") == "OK m b 3"
 
     power_loss()
     start([])
@@ -62,20 +62,20 @@ test "acknowledged errors are added up by address, and survive a power failure" 
 
 test "a malformed report is refused, and any other datagram is ignored" {
   with_server(() => {
-    expect tell("ERROR m b 1 1000 0 S 32 2 3 0") == "REFUSED m b 1 malformed"
+    expect tell("ERROR m b 1 1700000000 0 S 32 2 3 0") == "REFUSED m b 1 malformed"
     expect tell("OK m b 1") == ""
-    expect tell("ERROR m b 1 1000 0 S 1 2 3 0{" ".repeat(512)}") == ""
-    expect tell("ERROR m b 1 1000 0 S 1 2 3 0") == "OK m b 1"
+    expect tell("ERROR m b 1 1700000000 0 S 1 2 3 0{" ".repeat(512)}") == ""
+    expect tell("ERROR m b 1 1700000000 0 S 1 2 3 0") == "OK m b 1"
   })
 }
 
 test "a report that can't be saved isn't acknowledged, and can be sent again" {
   with_server(() => {
     set_disk_fault(:full)
-    expect tell("ERROR m b 1 1000 0 S 1 2 3 0") == "RETRY m b 1"
+    expect tell("ERROR m b 1 1700000000 0 S 1 2 3 0") == "RETRY m b 1"
 
     set_disk_fault(:ok)
-    expect tell("ERROR m b 1 1000 0 S 1 2 3 0") == "OK m b 1"
+    expect tell("ERROR m b 1 1700000000 0 S 1 2 3 0") == "OK m b 1"
     expect ask("ERRORS S") == ["OK 1", "stray bank=1 row=2 column=3 reported=1 suppressed=0"]
   })
 }
@@ -103,7 +103,7 @@ test "a shutdown is clean, and doesn't wait for an idle technician" {
 test "copies of a report that arrive at once are counted once" {
   with_server(() => {
     replies = simulate(only: [], () => {
-      tasks.map_index(4, i => tell("ERROR m b {i / 2} 1000 0 S 1 2 3 5", "socket-{i}"))
+      tasks.map_index(4, i => tell("ERROR m b {i / 2} 1700000000 0 S 1 2 3 5", "socket-{i}"))
     })
 
     expect replies == ["OK m b 0", "OK m b 0", "OK m b 1", "OK m b 1"]
@@ -113,7 +113,7 @@ test "copies of a report that arrive at once are counted once" {
 
 test "whatever fails, a report that's repeated until it's acknowledged is counted once" {
   with_server(() => {
-    text = "ERROR m b 1 1000 0 S 1 2 3 5"
+    text = "ERROR m b 1 1700000000 0 S 1 2 3 5"
     counted_once: List<Text> = ["OK 1", "cell bank=1 row=2 column=3 reported=1 suppressed=5"]
     if simulate(() => tell(text)) == "OK m b 1" { expect ask("ERRORS S") == counted_once }
     expect tell(text, "again") == "OK m b 1"
@@ -136,7 +136,7 @@ test "a report from over five minutes in the future is refused" {
 }
 
 test "a report without the right signature is ignored" {
-  text = "HOLDS m b 1 1000 0 S"
+  text = "HOLDS m b 1 1700000000 0 S"
   forged = each(text, " {text}", signed(text, with_key: "another key"), "{signed(text)}2")
   with_server(() => {
     expect send_datagram(forged) == ""
@@ -186,7 +186,7 @@ test "with several senders at once and a power failure, every answer is the mode
 
 test "a stranger who keeps guessing is told nothing of the tokens or the modules" {
   with_server(() => {
-    expect tell("ERROR m b 1 1000 0 S 1 2 3 0") == "OK m b 1"
+    expect tell("ERROR m b 1 1700000000 0 S 1 2 3 0") == "OK m b 1"
     for size in 0..token.size {
       guess = token.first_bytes(size)
       reply = write_bytes("stranger", "LOGIN {guess}\nERRORS S\n", 5s)
@@ -209,7 +209,7 @@ test "a connection is closed after ten idle minutes" {
 
 test "a copy isn't acknowledged on the strength of a report that then fails to be saved" {
   with_server(() => {
-    text = "ERROR m b 1 1000 0 S 1 2 3 0"
+    text = "ERROR m b 1 1700000000 0 S 1 2 3 0"
     set_disk_fault(each(:full, :error))
     replies = simulate(only: [], () => tasks.map_index(3, i => tell(text, "socket-{i}")))
     expect replies == ["RETRY m b 1", "RETRY m b 1", "RETRY m b 1"]

@@ -67,7 +67,7 @@ pub fn traffic(edit rng: random.Rng, count: Size) -> List<Report> {
       else => :error(serials[module], error)
     }
 
-    time = Moment.epoch() + 24h * rng.below(14)
+    time = Moment.from_seconds(1_700_000_000) + 24h * rng.below(14)
     reports.push(Report {
       id: ReportId { machine, boot, sequence },
       time,

@@ -12,6 +12,7 @@ TOKEN = "the-token-of-a-technician"
 ADDRESS = ("127.0.0.1", int(os.environ["PORT"]))
 MAX_ADDRESSES = 100_000
 WINDOW = 128
+REPORTED_AT = 1_700_000_000
 
 
 def start():
@@ -25,7 +26,7 @@ def start():
     return server
 
 
-def tell(bodies, boot, kind="ERROR", seconds=1000):
+def tell(bodies, boot, kind="ERROR", seconds=REPORTED_AT):
     """Sends each report until it's acknowledged or refused, and returns the replies in order."""
     unsent, waiting, replies = enumerate(bodies), {}, {}
     deadline = time.monotonic() + 300
@@ -81,10 +82,10 @@ def check_full_module():
 
 
 def move_and_remove_full_module():
-    assert tell(["7 DEAD"], "fourth", "HOLDS", seconds=2000) == ["OK"]
+    assert tell(["7 DEAD"], "fourth", "HOLDS", seconds=REPORTED_AT + 1000) == ["OK"]
     assert ask("TRIPS 100000") == ["DEAD machine=dish slot=7 reason=full"]
 
-    assert tell(["7"], "fifth", "EMPTY", seconds=3000) == ["OK"]
+    assert tell(["7"], "fifth", "EMPTY", seconds=REPORTED_AT + 2000) == ["OK"]
     assert ask("MODULES")[0] == "DEAD removed errors=1000000"
     assert ask("TRIPS 100000") == ask("PAGES 100000") == []
 
