@@ -221,3 +221,22 @@ test "a copy isn't acknowledged on the strength of a report that then fails to b
     expect ask("ERRORS S") == ["OK 1", "stray bank=1 row=2 column=3 reported=1 suppressed=0"]
   })
 }
+
+test "a machine whose clock isn't set is told so, and can then report its new module" {
+  with_server(() => {
+    expect tell("HOLDS m b 1 1700000000 0 OLD") == "OK m b 1"
+    expect tell("HOLDS m c 1 30 0 NEW") == "REFUSED m c 1 past"
+    expect ask("HISTORY NEW") == ["ERR unknown-module"]
+
+    expect tell("HOLDS m c 1 1700000100 0 NEW") == "OK m c 1"
+    expect ask("MODULES") == ["OK 2", "NEW machine=m slot=0 errors=0", "OLD removed errors=0"]
+  })
+}
+
+test "a report of any verb is believed from the first second of 2020" {
+  (verb, rest) = each(("EMPTY", "0"), ("HOLDS", "0 S"), ("ERROR", "0 S 1 2 3 0"))
+  with_server(() => {
+    expect tell("{verb} m b 1 1577836799 {rest}") == "REFUSED m b 1 past"
+    expect tell("{verb} m b 1 1577836800 {rest}") == "OK m b 1"
+  })
+}
