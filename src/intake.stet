@@ -51,6 +51,11 @@ fn respond(text: Str) -> Text? {
     }
   }
 
+  // A refused report changes no answer: either no change was begun for it, or that change failed.
+  claim if result is some(reply) and reply.starts_with("REFUSED") {
+    saved_state.Database.change never returned _
+  }
+
   received = report.parse(text) catch e {
     return match e {
       :not_a_report => none

@@ -8,6 +8,8 @@ import server/scenarios {
   wait, write_bytes,
 }
 import ./answers
+import ./model
+import ./report { Report }
 import ./samples
 
 with scenarios
@@ -238,5 +240,28 @@ test "a report of any verb is believed from the first second of 2020" {
   with_server(() => {
     expect tell("{verb} m b 1 1577836799 {rest}") == "REFUSED m b 1 past"
     expect tell("{verb} m b 1 1577836800 {rest}") == "OK m b 1"
+  })
+}
+
+test "what can't be trusted is refused, changes no answer and leaves its id free" (seed: u64) {
+  var rng = random.new(seed)
+  sound = samples.traffic(edit rng, 15)
+  arrivals =
+    samples.as_delivered(edit rng, sound + sound.map(each => samples.garbled(edit rng, each)))
+  with_server(() => {
+    var accepted = List<Report>()
+    for arrival in arrivals {
+      id = "{arrival.id.machine} {arrival.id.boot} {arrival.id.sequence}"
+      reply = tell(samples.report_text(arrival))
+      is_repeat = accepted.any(earlier => earlier.id == arrival.id)
+      if not is_repeat and model.refusal(arrival, Clock.now()) is some(why) {
+        expect reply == "REFUSED {id} {why}"
+      } else {
+        expect reply == "OK {id}"
+        accepted.push(arrival)
+      }
+    }
+
+    answers.expect_all(accepted, 4, line => ask(line))
   })
 }

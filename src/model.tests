@@ -11,6 +11,12 @@ pub fn counted(arrivals: [Report]) -> List<Report> {
   arrivals.group_by(report => report.id).map((_, copies) => copies[0])
 }
 
+// Why a report with a new id is refused. This is for a module that isn't full.
+pub fn refusal(report: Report, now: Moment) -> Text? {
+  if report.time.seconds() < 1_577_836_800 { return "past" }
+  if report.time.seconds() > now.seconds() + 300 { "future" } else { none }
+}
+
 pub fn reports_of(serial: Serial, reports: [Report]) -> List<Report> {
   reports.filter(report => report.event is :error(named, _) | :holds(named) and named == serial)
 }

@@ -79,6 +79,18 @@ pub fn traffic(edit rng: random.Rng, count: Size) -> List<Report> {
   reports
 }
 
+// Returns the report as a machine with a wrong clock might have made it.
+pub fn garbled(edit rng: random.Rng, report: Report) -> Report {
+  seconds = match rng.below(4) {
+    0 => rng.below(1_577_836_800)
+    1 => 1_577_836_798 + rng.below(4)
+    2 => 1 << 36
+    else => report.time.seconds()
+  }
+
+  Report { ..report, time: Moment.from_seconds(seconds) }
+}
+
 // Each report arrives up to three times or not at all, and in any order.
 pub fn as_delivered(edit rng: random.Rng, reports: [Report]) -> List<Report> {
   var arrivals = List<Report>()
