@@ -1,7 +1,6 @@
 # Notes
 
 ## Open questions
-- **Can a machine report before its clock is set?** Here its reports are believed. If it boots in 1970 after a swap, the new module shows as `removed`, and PAGES and TRIPS keep naming the old one, until that slot is reported with the right time. That stay then comes first in HISTORY. The alternative is to refuse reports over some age, which would also lose ones that are really that late.
 - **Are serial numbers unique?** Here they're trusted. Modules that share one, such as `0000`, have their errors pooled, and all the pages go to whichever slot reported last. The alternative is to refuse known placeholders.
 - **Should a short token stop the collector from starting, as a short key does?** Here it only logs a warning. Guesses from a private address aren't limited, so four digits fall in under a second.
 
@@ -14,6 +13,7 @@
 6. Unless a module is full, I'm never sent to the site for its strays, or for faults that my budget can retire.
 7. No fault in an installed module is passed over: its pages are listed, or the module justifies a trip.
 8. When the budget can pay for all of a module's pages, every address of an installed module that has had repeated errors is in a listed page, whatever fault it belongs to.
+9. A refused report changes no answer.
 
 ## Other rules
 - The budget is for each module. PAGES gives a module's whole list, which replaces any earlier one. The collector isn't told what has been retired.
@@ -25,7 +25,9 @@
 - A noisy address within a failing bank or column belongs to that fault in FAULTS and ERRORS. Retiring its page never calls off the trip.
 - A tight budget may be spent on any of several equally good lists, and other errors can change which.
 - A report from the future is given up, and isn't retried.
-- A counted report always gets `OK`. The first that's saved under an id stands. A later one with that id is acknowledged and ignored, even if it differs or is dated in the future, unless it's malformed.
+- A counted report always gets `OK`. The first that's saved under an id stands. A later one with that id is acknowledged and ignored, even if it differs or would be refused, unless it's malformed.
+- A report from before 2020 is `past`, even if the collector's own clock is earlier still.
+- Data that's already saved counts, whatever its dates.
 - The machines' clocks, and not the order of arrival, decide where a module is. Within one second, the greater id wins.
 - A history takes a module to stay in a slot from its first report there to its last in the same boot. Successive stays in one slot are shown as one, even if it was out in between. A module that leaves and returns within one boot has a single stay there, which spans its time away.
 - Stays that begin in the same second are listed by when they end, then by machine and slot. So the last one listed may not be where the module is.

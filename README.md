@@ -49,12 +49,22 @@ A datagram has at most 512 bytes: the HMAC-SHA-256 of its text under REPORT_KEY,
 
 - `machine`, `boot` and `serial` have 1 to 64 letters, digits, `-`, `_` or `.`. `time` is in Unix seconds, and `slot` is from 0 to 255.
 - `machine boot sequence` is the report's id. A machine picks a new `boot` whenever its reporter starts, and numbers its reports consecutively from there.
-- A machine has to set its clock before it reports, since the reports' times decide where modules are.
+- A machine has to set its clock before it reports, since the reports' times decide where modules are. A report dated before 1577836800, the start of 2020, is refused as `past`, and the machine should then set its clock and report afresh. A clock that's slow but past that date is believed.
 - The collector's own clock must be right. While it's over five minutes slow, every fresh report is refused as from the future, and is lost.
 - `suppressed` is how many of the module's errors went unreported since its last report, up to 4,294,967,295.
 - A machine sends HOLDS or EMPTY for each slot when it starts. That's how the collector learns that a quiet module has moved, or that a bad one is gone.
 
-The reply is signed in the same way. `OK id` means that the report is on disk. After `RETRY id` or silence, send it again, since a repeat is counted once. `REFUSED id why` means give up: it's `malformed`, it's dated over five minutes in the `future`, or the module is `full`, having had errors at 100,000 addresses. A datagram without a good signature, verb and id gets no reply.
+The reply is signed in the same way. `OK id` means that the report is on disk. After `RETRY id` or silence, send it again, since a repeat is counted once. A datagram without a good signature, verb and id gets no reply.
+
+`REFUSED id why` means give that report up. It has changed nothing, and its id is still free. The first of these that applies is the reply:
+
+| Reply | The report |
+|-|-|
+| `REFUSED id malformed` | has a field that's missing, extra or out of range |
+| `OK id` | has an id that's already been counted |
+| `REFUSED id past` | is dated before 2020 |
+| `REFUSED id future` | is dated over five minutes after the collector's clock |
+| `REFUSED id full` | is an ERROR in a module that has had errors at 100,000 addresses |
 
 ## Faults
 An address with errors is worth one point, however often it repeats. It's worth two if it was seen in a storm (`suppressed` wasn't 0), since its neighbors' reports may have been suppressed. Each kind below takes its errors from those that the kinds above it left.
@@ -90,6 +100,9 @@ Proved about counting:
 - Recording refuses a report exactly when it's a new error in a full module. That refusal changes nothing, and nor does a repeat.
 - No change lowers an address's count, and each puts as many errors into histories as it counts at addresses. These two are also checked at every save.
 - A reply says `OK` only after that very report was recorded or found to be a repeat, and the store has said that a change is on disk. That the recording is part of that change is only tested.
+- A reply never says `REFUSED` after a change has succeeded for that report.
+- A report dated before 2020 goes to be recorded only if its id was found to be a repeat.
+- A report is judged `past` or `future` exactly as the table says. That the reply gives that judgment, in the table's order, is only tested.
 
 Proved about where modules are:
 - Whatever order the recorded reports arrived in, a module is in a slot exactly when one of them puts it there, and no later one is about that module or that slot.
@@ -113,4 +126,4 @@ Proved about repairs:
 
 Proved about access: a datagram is read as a report only after its signature has been accepted, and a question is answered only after a token has been accepted on that connection. That wrong ones aren't accepted is only tested.
 
-Also only tested: parsing and printing, refusing reports from the future, the limits on connections, and that acknowledged reports survive crashes and power failures. The lines of all six answers are compared with a slow model (src/model.tests), after drawn reports for several modules and machines have been repeated, lost and shuffled. One such test runs the whole server, with many senders at once and power failures. test/storm.py fills a module in the built program.
+Also only tested: parsing and printing, the limits on connections, and that acknowledged reports survive crashes and power failures. The lines of all six answers are compared with a slow model (src/model.tests), after drawn reports for several modules and machines have been repeated, lost and shuffled. One such test runs the whole server, with many senders at once and power failures. test/storm.py fills a module in the built program.

@@ -4,7 +4,7 @@ import net
 import tasks
 import server/rules
 import server/saved_state
-import ./report { ReportId }
+import ./report { Report, ReportId }
 import ./signing { Signer }
 import ./state { ModuleFull, State, database }
 
@@ -12,6 +12,11 @@ const max_datagram_size = 512
 
 // A report from the future would pin its module to one slot until that time came.
 const max_clock_lead = 5m
+
+// A report from before 2020 comes from a clock that was never set, and would lose to older news.
+const earliest_time = Moment.from_seconds(1_577_836_800)
+
+type Doubt = past | future
 
 type Datagram { sender: net.Peer, bytes: List<u8> }
 
@@ -66,9 +71,9 @@ fn respond(text: Str) -> Text? {
   id = id_text(received.id)
 
   // A repeat is never refused, even if our clock has been set back, since it has been counted.
-  if received.time > Clock.now() + max_clock_lead
+  if doubt_about(received, Clock.now()) is some(doubt)
       and not database.state().has_recorded(received.id) {
-    return "REFUSED {id} future"
+    return "REFUSED {id} {doubt.name}"
   }
 
   database.change(rules.no_caller(), (state, _) => state.record(received)) catch e {
@@ -80,6 +85,14 @@ fn respond(text: Str) -> Text? {
   }
 
   "OK {id}"
+}
+
+fn doubt_about(received: Report, now: Moment) -> Doubt? {
+  claim (result == :past) == (received.time.seconds() < 1_577_836_800)
+  claim (result == :future) == (result != :past and received.time - now > 300s)
+
+  if received.time < earliest_time { return :past }
+  if received.time > now + max_clock_lead { :future } else { none }
 }
 
 fn id_text(id: ReportId) -> Text { "{id.machine} {id.boot} {id.sequence}" }

@@ -3,9 +3,10 @@ import codec
 import random
 import sha256
 import tasks
+import server/rules
 import server/scenarios {
-  checkpoint, close, move_clock, power_loss, send_sigterm, set_disk_fault, start, udp_connect_to,
-  wait, write_bytes,
+  checkpoint, close, move_clock, power_loss, run_command, send_sigterm, set_disk_fault, start,
+  udp_connect_to, wait, write_bytes,
 }
 import ./answers
 import ./model
@@ -21,7 +22,25 @@ const token = "the-token-of-a-technician"
 fn with_server(scenario: fn()) {
   var settings: List<Str> = ["REPORT_KEY={key}", "TOKENS=ann:{token}"]
   settings.extend(flags)
-  scenarios.run(main, settings: settings, scenario)
+  scenarios.run(main, settings: settings, other_programs: _ => save_old_report(), scenario)
+}
+
+const old_report = "ERROR m b 1 30 0 0000 1 2 3 0"
+
+// Saves a report without judging its date or its serial, as earlier builds did.
+fn save_old_report() -> u8 {
+  received = report.parse(old_report) catch _ { return 1 }
+  {
+    with saved_state.Store = database.open() {
+      database.upkeep().run(() => {
+        database.change(rules.no_caller(), (saved, _) => saved.record(received))
+      })
+    }
+  } catch _ {
+    return 1
+  }
+
+  0
 }
 
 fn signed(text: Str, with_key: Str = key) -> Text {
@@ -263,5 +282,18 @@ test "what can't be trusted is refused, changes no answer and leaves its id free
     }
 
     answers.expect_all(accepted, 4, line => ask(line))
+  })
+}
+
+test "data that an earlier build saved still counts, and its repeats are acknowledged" {
+  with_server(() => {
+    send_sigterm()
+    expect run_command("", program: "earlier-build").exit_code == 0
+    start([])
+
+    modules: List<Text> = ["OK 1", "0000 machine=m slot=0 errors=1"]
+    expect ask("MODULES") == modules
+    expect tell(old_report) == "OK m b 1"
+    expect ask("MODULES") == modules
   })
 }
