@@ -294,6 +294,49 @@ test "data that an earlier build saved still counts, and its repeats are acknowl
     modules: List<Text> = ["OK 1", "0000 machine=m slot=0 errors=1"]
     expect ask("MODULES") == modules
     expect tell(old_report) == "OK m b 1"
+    expect tell("ERROR m b 2 1700000000 0 0000 1 2 3 0") == "REFUSED m b 2 serial"
     expect ask("MODULES") == modules
+  })
+}
+
+test "two modules that give a placeholder serial aren't taken for one" {
+  with_server(() => {
+    for column in 0..3 {
+      _ = tell("ERROR east b {column} 1700000000 0 0000 1 2 {column} 0")
+    }
+
+    _ = tell("HOLDS west b 0 1700000100 0 0000")
+    expect ask("PAGES 64") == ["OK 0"]
+  })
+}
+
+test "a serial that's all zeros or all letters F is refused, and no other" {
+  (verb, rest) = each(("HOLDS", ""), ("ERROR", " 1 2 3 0"))
+  with_server(() => {
+    for serial in ["0", "0000", "FFFFFFFF", "ffFF"] {
+      expect tell("{verb} m b 0 1700000000 0 {serial}{rest}") == "REFUSED m b 0 serial"
+    }
+
+    expect ask("MODULES") == ["OK 0"]
+    for at, serial in ["0F", "00001", "F-F"] {
+      expect tell("{verb} m b {at} 1700000000 0 {serial}{rest}") == "OK m b {at}"
+    }
+
+    expect ask("MODULES")[0] == "OK 3"
+  })
+}
+
+test "a report is judged as malformed, then as a repeat, then by its date, then by its serial" {
+  with_server(() => {
+    expect tell("ERROR m b 1 30 0 0000 32 2 3 0") == "REFUSED m b 1 malformed"
+    expect tell("ERROR m b 1 30 0 0000 1 2 3 0") == "REFUSED m b 1 past"
+    expect tell("ERROR m b 1 {1 << 36} 0 0000 1 2 3 0") == "REFUSED m b 1 future"
+    expect tell("ERROR m b 1 1700000000 0 0000 1 2 3 0") == "REFUSED m b 1 serial"
+
+    expect tell("HOLDS m b 1 1700000000 0 S") == "OK m b 1"
+    expect tell("ERROR m b 1 30 0 0000 32 2 3 0") == "REFUSED m b 1 malformed"
+    expect tell("ERROR m b 1 30 0 0000 1 2 3 0") == "OK m b 1"
+    expect tell("ERROR m b 1 1700000000 0 0000 1 2 3 0") == "OK m b 1"
+    expect ask("MODULES") == ["OK 1", "S machine=m slot=0 errors=0"]
   })
 }
