@@ -2,7 +2,7 @@
 import ./faults { Region }
 import ./model
 import ./report { Report, Serial }
-import ./samples { serials }
+import ./samples
 import ./tally { Spot }
 import ./whereabouts { Place }
 
@@ -10,7 +10,8 @@ import ./whereabouts { Place }
 pub fn expect_all(arrivals: [Report], budget: Size, ask: fn(Str) -> List<Text>) {
   reports = model.counted(arrivals)
   var modules = List<Text>(), installed = Map<Text, List<Spot>>()
-  for serial in serials {
+  named = reports.filter_map(report => copy report.event.serial())
+  for serial in Set.of(samples.serials + named).keys().sorted() {
     own = model.reports_of(serial, reports)
     if own.is_empty() {
       expect ask("FAULTS {serial}") == ["ERR unknown-module"]

@@ -14,7 +14,10 @@ pub fn counted(arrivals: [Report]) -> List<Report> {
 // Why a report with a new id is refused. This is for a module that isn't full.
 pub fn refusal(report: Report, now: Moment) -> Text? {
   if report.time.seconds() < 1_577_836_800 { return "past" }
-  if report.time.seconds() > now.seconds() + 300 { "future" } else { none }
+  if report.time.seconds() > now.seconds() + 300 { return "future" }
+  (:error(serial, _) | :holds(serial)) = report.event else return none
+  placeholders = ["0".repeat(serial.size), "f".repeat(serial.size)]
+  if placeholders.has(serial.lower_ascii()) { "serial" } else { none }
 }
 
 pub fn reports_of(serial: Serial, reports: [Report]) -> List<Report> {

@@ -36,6 +36,12 @@ pub fn Event.errors(self) -> Size {
 
 pub data Report { id: ReportId, time: Moment, slot: Slot, event: Event }
 
+pub spec fn Report.has_placeholder(self) -> Bool {
+  @event is :error(serial, _) | :holds(serial)
+    and ((every byte in serial.bytes { byte == '0' })
+      or every byte in serial.bytes { byte == 'F' or byte == 'f' })
+}
+
 // A malformed report still has an id, so that its sender can be told to stop repeating it.
 pub type ParseError = not_a_report | malformed(ReportId)
 

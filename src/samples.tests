@@ -79,16 +79,25 @@ pub fn traffic(edit rng: random.Rng, count: Size) -> List<Report> {
   reports
 }
 
-// Returns the report as a machine with a wrong clock might have made it.
+// Returns the report as a machine with a wrong clock or an unlabeled module might have made it.
 pub fn garbled(edit rng: random.Rng, report: Report) -> Report {
-  seconds = match rng.below(4) {
+  seconds = match rng.below(6) {
     0 => rng.below(1_577_836_800)
     1 => 1_577_836_798 + rng.below(4)
     2 => 1 << 36
     else => report.time.seconds()
   }
 
-  Report { ..report, time: Moment.from_seconds(seconds) }
+  letters = ["0", "Ff", "Ff", "0Ff1"][rng.below(4)]
+  var serial = ""
+  for _ in 0..1 << rng.below(7) { serial.push(letters[rng.below(letters.size)]) }
+  event: Event = match (report.event, rng.below(2)) {
+    (:error(_, error), 0) => :error(serial, error)
+    (:holds(_), 0) => :holds(serial)
+    else => report.event
+  }
+
+  Report { ..report, time: Moment.from_seconds(seconds), event }
 }
 
 // Each report arrives up to three times or not at all, and in any order.
