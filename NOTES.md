@@ -1,7 +1,6 @@
 # Notes
 
 ## Open questions
-- **Are serial numbers unique?** Here they're trusted. Modules that share one, such as `0000`, have their errors pooled, and all the pages go to whichever slot reported last. The alternative is to refuse known placeholders.
 - **Should a short token stop the collector from starting, as a short key does?** Here it only logs a warning. Guesses from a private address aren't limited, so four digits fall in under a second.
 
 ## Rules that must always hold
@@ -27,7 +26,8 @@
 - A report from the future is given up, and isn't retried.
 - A counted report always gets `OK`. The first that's saved under an id stands. A later one with that id is acknowledged and ignored, even if it differs or would be refused, unless it's malformed.
 - A report from before 2020 is `past`, even if the collector's own clock is earlier still.
-- Data that's already saved counts, whatever its dates.
+- Data that's already saved counts, whatever its dates and serials. A module that was saved under a placeholder stays in its slot until that's reported empty or refilled, and its errors don't pass to its new label.
+- A slot whose reports are being refused goes on showing the last module that was accepted there.
 - The machines' clocks, and not the order of arrival, decide where a module is. Within one second, the greater id wins.
 - A history takes a module to stay in a slot from its first report there to its last in the same boot. Successive stays in one slot are shown as one, even if it was out in between. A module that leaves and returns within one boot has a single stay there, which spans its time away.
 - Stays that begin in the same second are listed by when they end, then by machine and slot. So the last one listed may not be where the module is.

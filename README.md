@@ -51,6 +51,7 @@ A datagram has at most 512 bytes: the HMAC-SHA-256 of its text under REPORT_KEY,
 - `machine boot sequence` is the report's id. A machine picks a new `boot` whenever its reporter starts, and numbers its reports consecutively from there.
 - A machine has to set its clock before it reports, since the reports' times decide where modules are. A report dated before 1577836800, the start of 2020, is refused as `past`, and the machine should then set its clock and report afresh. A clock that's slow but past that date is believed.
 - The collector's own clock must be right. While it's over five minutes slow, every fresh report is refused as from the future, and is lost.
+- A serial that's all zeros, or all letters F in either case, is a placeholder and is refused. The machine must then send a unique label for that module instead. Modules that share any other serial are pooled as one.
 - `suppressed` is how many of the module's errors went unreported since its last report, up to 4,294,967,295.
 - A machine sends HOLDS or EMPTY for each slot when it starts. That's how the collector learns that a quiet module has moved, or that a bad one is gone.
 
@@ -64,6 +65,7 @@ The reply is signed in the same way. `OK id` means that the report is on disk. A
 | `OK id` | has an id that's already been counted |
 | `REFUSED id past` | is dated before 2020 |
 | `REFUSED id future` | is dated over five minutes after the collector's clock |
+| `REFUSED id serial` | is an ERROR or a HOLDS whose serial is a placeholder |
 | `REFUSED id full` | is an ERROR in a module that has had errors at 100,000 addresses |
 
 ## Faults
@@ -101,8 +103,8 @@ Proved about counting:
 - No change lowers an address's count, and each puts as many errors into histories as it counts at addresses. These two are also checked at every save.
 - A reply says `OK` only after that very report was recorded or found to be a repeat, and the store has said that a change is on disk. That the recording is part of that change is only tested.
 - A reply never says `REFUSED` after a change has succeeded for that report.
-- A report dated before 2020 goes to be recorded only if its id was found to be a repeat.
-- A report is judged `past` or `future` exactly as the table says. That the reply gives that judgment, in the table's order, is only tested.
+- A report that's dated before 2020, or has a placeholder, goes to be recorded only if its id was found to be a repeat.
+- A report is judged `past`, `future` or `serial` exactly as the table says. That the reply gives that judgment, in the table's order, is only tested.
 
 Proved about where modules are:
 - Whatever order the recorded reports arrived in, a module is in a slot exactly when one of them puts it there, and no later one is about that module or that slot.

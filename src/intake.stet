@@ -4,7 +4,7 @@ import net
 import tasks
 import server/rules
 import server/saved_state
-import ./report { Report, ReportId }
+import ./report { Report, ReportId, Serial }
 import ./signing { Signer }
 import ./state { ModuleFull, State, database }
 
@@ -16,7 +16,7 @@ const max_clock_lead = 5m
 // A report from before 2020 comes from a clock that was never set, and would lose to older news.
 const earliest_time = Moment.from_seconds(1_577_836_800)
 
-type Doubt = past | future
+type Doubt = past | future | serial
 
 type Datagram { sender: net.Peer, bytes: List<u8> }
 
@@ -90,9 +90,17 @@ fn respond(text: Str) -> Text? {
 fn doubt_about(received: Report, now: Moment) -> Doubt? {
   claim (result == :past) == (received.time.seconds() < 1_577_836_800)
   claim (result == :future) == (result != :past and received.time - now > 300s)
+  claim (result == :serial)
+    == (result != :past and result != :future and received.has_placeholder())
 
   if received.time < earliest_time { return :past }
-  if received.time > now + max_clock_lead { :future } else { none }
+  if received.time > now + max_clock_lead { return :future }
+  if is_placeholder(try received.event.serial()) { :serial } else { none }
+}
+
+// Modules that were never given a serial share these, so their errors would be pooled.
+fn is_placeholder(serial: Serial) -> Bool {
+  serial.bytes.all(byte => byte == '0') or serial.bytes.all(byte => byte is 'F' | 'f')
 }
 
 fn id_text(id: ReportId) -> Text { "{id.machine} {id.boot} {id.sequence}" }
