@@ -340,3 +340,29 @@ test "a report is judged as malformed, then as a repeat, then by its date, then 
     expect ask("MODULES") == ["OK 1", "S machine=m slot=0 errors=0"]
   })
 }
+
+// Restarts the collector with these tokens, which it has to refuse without showing any.
+fn expect_refused(setting: Str, secrets: [Text]) {
+  send_sigterm()
+  since = checkpoint()
+  start(["TOKENS={setting}"])
+  expect since.exit_codes() == [2]
+  expect since.output() == ""
+  expect since.log_lines().last() == "error: each token in TOKENS needs at least 16 bytes"
+  for secret in secrets { expect not since.was_logged(secret) }
+}
+
+fn can_log_in(secret: Str) -> Bool {
+  reply = write_bytes("technician", "LOGIN {secret}\n", 5s).bytes()
+  close("technician")
+  reply == "OK 0\n"
+}
+
+test "the collector doesn't start with a token of under 16 bytes" {
+  with_server(() => {
+    expect_refused("ann:0123456789abcdef,bob:0123456789abcde", ["0123456789abcde"])
+
+    start(["TOKENS=ann:0123456789abcdef"])
+    expect can_log_in("0123456789abcdef")
+  })
+}
