@@ -366,3 +366,30 @@ test "the collector doesn't start with a token of under 16 bytes" {
     expect can_log_in("0123456789abcdef")
   })
 }
+
+// TOKENS can also be a JSON object from tokens to names, where an escape makes a token look longer.
+test "however TOKENS is written, the collector starts just when every token is long" (seed: u64) {
+  var rng = random.new(seed), owners = Map<Text, Text>()
+  for initial in ["X", "Y", "Z"][..1 + rng.below(3)] {
+    var secret = "{initial}"
+    size = if rng.below(4) == 0 { 1 + rng.below(16) } else { 15 + rng.below(3) }
+    while secret.size < size { secret.add(["7", ":", "é"][rng.below(3)]) }
+    owners[secret] = "n".repeat(1 + rng.below(20))
+  }
+
+  members = owners.map((secret, name) => "\"{secret}\": \"{name}\"").join(", ")
+  setting = match rng.below(3) {
+    0 => owners.map((secret, name) => "{name}:{secret}").join(",")
+    1 => "\{{members}}"
+    else => " \{ {members.replace("7", `\u0037`)} }"
+  }
+
+  with_server(() => {
+    if owners.any((secret, _) => secret.size < 16) {
+      expect_refused(setting, owners.keys())
+    } else {
+      start(["TOKENS={setting}"])
+      for secret, _ in owners { expect can_log_in(secret) }
+    }
+  })
+}
