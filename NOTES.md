@@ -1,7 +1,7 @@
 # Notes
 
 ## Open questions
-- **Should a short token stop the collector from starting, as a short key does?** Here it only logs a warning. Guesses from a private address aren't limited, so four digits fall in under a second.
+None.
 
 ## Rules that must always hold
 1. Errors that are all at one address never count as a failing row, however often they repeat.
@@ -32,4 +32,5 @@
 - A history takes a module to stay in a slot from its first report there to its last in the same boot. Successive stays in one slot are shown as one, even if it was out in between. A module that leaves and returns within one boot has a single stay there, which spans its time away.
 - Stays that begin in the same second are listed by when they end, then by machine and slot. So the last one listed may not be where the module is.
 - A full module takes no more errors, even at known addresses, but can still be moved or removed. While it's installed it justifies a trip, even if it has only strays.
+- TOKENS may also be a JSON object from tokens to names. A token's 16 bytes are counted after its escapes are read.
 - A technician's connection is closed after ten idle minutes, or a line of over 512 bytes.

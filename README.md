@@ -33,7 +33,7 @@ The module has moved from east to west, and its errors there complete a failing 
     SN42 machine=west slot=7 pages=130,131
     OK 0
 
-REPORT_KEY is shared by the machines, and needs 16 bytes or more. TOKENS has a `name:token` for each technician, with commas between them. Make tokens random, since guesses from a private address aren't limited. The data goes in the folder that DATA names, or else in data/. Nothing is encrypted, so keep both ports on a private network.
+REPORT_KEY is shared by the machines, and needs 16 bytes or more. TOKENS has a `name:token` for each technician, with commas between them. Each token needs 16 bytes or more too. With a shorter key or token, the collector exits with code 2 before it listens. Make tokens random, since guesses from a private address aren't limited. The data goes in the folder that DATA names, or else in data/. Nothing is encrypted, so keep both ports on a private network.
 
 Each address with errors takes about 50 bytes of memory, and a question about a full module takes up to some 90 MB while it runs. Each gap that a lost or refused report leaves in a boot's numbers takes about 22 bytes, and nothing is ever freed. A question that runs out of memory loses its connection, and PAGES and TRIPS read every installed module, so leave room for a full one.
 
@@ -126,6 +126,6 @@ Proved about repairs:
 - A cell, a row or a noisy address is left out only if the rest of the budget can't pay for it. That a tight budget covers the most errors is only tested, against every subset.
 - An installed module justifies a trip exactly when it has a failing bank, a failing column, more faulty pages than the budget, or is full. The reason is the first of those that's true. Without a trip, all of its faulty pages are listed.
 
-Proved about access: a datagram is read as a report only after its signature has been accepted, and a question is answered only after a token has been accepted on that connection. That wrong ones aren't accepted is only tested.
+Proved about access: a datagram is read as a report only after its signature has been accepted, and a question is answered only after a token has been accepted on that connection. That wrong ones aren't accepted is only tested, and so is that a short token stops the collector from starting.
 
 Also only tested: parsing and printing, the limits on connections, and that acknowledged reports survive crashes and power failures. The lines of all six answers are compared with a slow model (src/model.tests), after drawn reports for several modules and machines have been repeated, lost and shuffled. One such test runs the whole server, with many senders at once and power failures. test/storm.py fills a module in the built program.

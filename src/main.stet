@@ -7,7 +7,6 @@ import net
 import system
 import tasks
 import server/auth_throttle
-import server/config
 import server/listener
 import server/saved_state
 import ./intake
@@ -16,6 +15,7 @@ import ./report
 import ./signing
 import ./state { database }
 import ./talk
+import ./tokens
 
 // Only a text whose signature has been checked is read as a report.
 claim before report.parse(text) inside intake.handle_datagram {
@@ -45,7 +45,7 @@ fn main() {
   system.private_file_modes()  // so that this machine's other users can't read what it saves
   options = cli.read<Options>("collector")
   signer = signing.from_env()
-  tokens = config.tokens_from_env("TOKENS")
+  technicians = tokens.from_env()
 
   with saved_state.Store = database.open() {
     socket = net.listen_udp(options.reports.host, options.reports.port)
@@ -55,7 +55,7 @@ fn main() {
         options.listen.port,
         talk.options,
         port => Console.line("listening on {options.listen.line_with_port(port)}"),
-        connection => talk.handle_connection(edit connection, tokens),
+        connection => talk.handle_connection(edit connection, technicians),
         talk.send_goodbye,
         background: () => intake.serve(socket, signer),
       )
