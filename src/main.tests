@@ -393,3 +393,25 @@ test "however TOKENS is written, the collector starts just when every token is l
     }
   })
 }
+
+test "a refused report that races a sound one with the same id is never the one that counts" {
+  doubtful = each("HOLDS m b 1 30 0 T", "HOLDS m b 1 1700000100 0 0000")
+  texts = [doubtful, "HOLDS m b 1 1700000000 0 S", doubtful]
+  with_server(() => {
+    replies = simulate(only: [], () => tasks.map_index(3, i => tell(texts[i], "socket-{i}")))
+    expect replies[1] == "OK m b 1"
+    expect ask("MODULES") == ["OK 1", "S machine=m slot=0 errors=0"]
+  })
+}
+
+test "while the disk is full, a repeat still gets OK, and what can't be trusted is still refused" {
+  with_server(() => {
+    expect tell("HOLDS m b 1 1700000000 0 S") == "OK m b 1"
+
+    set_disk_fault(:full)
+    expect tell("HOLDS m b 2 1700000000 0 T") == "RETRY m b 2"
+    expect tell("HOLDS m b 2 30 0 T") == "REFUSED m b 2 past"
+    expect tell("HOLDS m b 2 1700000000 0 0000") == "REFUSED m b 2 serial"
+    expect tell("HOLDS m b 1 1700000000 0 S") == "OK m b 1"
+  })
+}

@@ -69,6 +69,7 @@ def check_full_module():
     assert tell(["0 DEAD 0 0 0 9"], "first") == ["OK"], "a repeat is still acknowledged"
     assert tell(["0 DEAD 0 0 5 0", "1 FINE 0 0 0 0"], "second") == ["REFUSED full", "OK"]
     assert tell(["5 DEAD 0 0 0 0"], "third") == ["REFUSED full"], "a known address is refused too"
+    assert tell(["0 DEAD 0 0 5 0"], "unset", seconds=30) == ["REFUSED past"], "the date is judged first"
 
     dead = "DEAD machine=dish slot=0"
     assert ask("MODULES") == [f"{dead} errors=1000000", "FINE machine=dish slot=1 errors=1"]
@@ -90,6 +91,18 @@ def move_and_remove_full_module():
     assert ask("TRIPS 100000") == ask("PAGES 100000") == []
 
 
+def check_noisy_bank():
+    # Every address is in one failing bank, has a page of its own, and is noisier than the last.
+    errors = [f"2 LOUD 0 {row} {row % 512} {row + 1}" for row in range(MAX_ADDRESSES)]
+    assert tell(errors, "sixth") == ["OK"] * MAX_ADDRESSES
+
+    loud = "LOUD machine=dish slot=2"
+    pages = [str(row * 64) for row in range(MAX_ADDRESSES)]
+    for budget in (1, 99_999, 100_000):
+        assert ask(f"PAGES {budget}") == [f"{loud} pages=" + ",".join(pages[-budget:])]
+        assert ask(f"TRIPS {budget}") == [f"{loud} reason=bank"]
+
+
 def main():
     server = start()
     try:
@@ -100,6 +113,7 @@ def main():
         server = start()
         check_full_module()
         move_and_remove_full_module()
+        check_noisy_bank()
         server.terminate()
         assert server.wait(20) == 0
     finally:
