@@ -57,7 +57,7 @@ A datagram has at most 512 bytes: the HMAC-SHA-256 of its text under REPORT_KEY,
 
 The reply is signed in the same way. `OK id` means that the report is on disk. After `RETRY id` or silence, send it again, since a repeat is counted once. A datagram without a good signature, verb and id gets no reply.
 
-`REFUSED id why` means give that report up. It has changed nothing, and its id is still free. The first of these that applies is the reply:
+`REFUSED id why` means give that report up. It has changed nothing, and hasn't used up its id. The first of these that applies is the reply:
 
 | Reply | The report |
 |-|-|
@@ -123,9 +123,9 @@ Proved about repairs:
 - Pages and trips are only for installed modules, and name the slot that each is in.
 - A module's pages never exceed the budget, and each belongs to a failing cell or row, or to a noisy address in a failing column or bank. None is listed twice, and no row is half retired.
 - When the budget can pay for all of an installed module's pages, every noisy address is in a listed page, whatever fault it belongs to.
-- A cell, a row or a noisy address is left out only if the rest of the budget can't pay for it. That a tight budget covers the most errors is only tested, against every subset.
+- A cell, a row, or a noisy address in a column or a bank is left out only if the rest of the budget can't pay for it. That a tight budget covers the most errors is only tested, against every subset.
 - An installed module justifies a trip exactly when it has a failing bank, a failing column, more faulty pages than the budget, or is full. The reason is the first of those that's true. Without a trip, all of its faulty pages are listed.
 
 Proved about access: a datagram is read as a report only after its signature has been accepted, and a question is answered only after a token has been accepted on that connection. That wrong ones aren't accepted is only tested, and so is that a short token stops the collector from starting.
 
-Also only tested: parsing and printing, the limits on connections, and that acknowledged reports survive crashes and power failures. The lines of all six answers are compared with a slow model (src/model.tests), after drawn reports for several modules and machines have been repeated, lost and shuffled. One such test runs the whole server, with many senders at once and power failures. test/storm.py fills a module in the built program.
+Also only tested: parsing and printing, the limits on connections, and that acknowledged reports survive crashes and power failures. The lines of all six answers are compared with a slow model (src/model.tests), after drawn reports for several modules and machines have been repeated, lost and shuffled. One such test runs the whole server, with many senders at once and power failures. test/storm.py fills one module with failing rows, and another with a noisy bank, in the built program.

@@ -198,9 +198,11 @@ pub fn diagnose(spots: [Spot]) -> Diagnosis {
     }
 
     invariant if done > Int(Kind.bank) { diagnosis.has_failing_banks(spots) }
+
+    // Rows come first and leave no stray behind, so no later fault has an error in one.
     invariant diagnosis.has_no_stray_in_fault()
     invariant if done == 0 { diagnosis.faults.is_empty() }
-    invariant has_no_cell_in_row(diagnosis.faults)
+    invariant has_no_cell_in_row(diagnosis.faults)  // So a cell never shares a row's pages.
     invariant has_no_wide_fault_in_row(diagnosis.faults)
 
     // The kinds after columns only take strays away, which can't make a column fail.
