@@ -1,21 +1,23 @@
 # Notes
 
 ## Open questions
-None.
+- Should a page still count as retired after its module has left a slot and come back within one boot? The ticket says that a move puts pages back into use, but its exact rule looks only at the latest report's machine, boot and slot. The exact rule is followed, so the earlier reports hold again, and such a page isn't listed.
 
 ## Rules that must always hold
 1. Errors that are all at one address never count as a failing row, however often they repeat.
 2. Every error belongs to exactly one fault or to the strays.
 3. A module's history follows its serial number when it moves to another machine.
 4. An acknowledged report is counted exactly once, however often or late it arrives, and even after a crash.
-5. I'm never told to retire more pages than my budget, or a page that has no fault.
-6. Unless a module is full, I'm never sent to the site for its strays, or for faults that my budget can retire.
-7. No fault in an installed module is passed over: its pages are listed, or the module justifies a trip.
-8. When the budget can pay for all of a module's pages, every address of an installed module that has had repeated errors is in a listed page, whatever fault it belongs to.
+5. I'm never told to retire a page that has no fault, one that's retired or stuck, or one that would take the module's retired pages past my budget.
+6. Unless a module is full, I'm never sent to the site for its strays, or for faults that my budget can retire. I may be sent for a stuck faulty page, or for a budget that's been spent. Pages without faults never justify a trip by themselves.
+7. No fault in an installed module is passed over: unless the module justifies a trip, each of its faulty pages is listed, or is retired where the module is now.
+8. When the remaining budget can pay for all the pages still needed, every address of an installed module that has had repeated errors is in a listed, retired or stuck page, whatever fault it belongs to.
 9. A refused report changes no answer.
 
 ## Other rules
-- The budget is for each module. PAGES gives a module's whole list, which replaces any earlier one. The collector isn't told what has been retired.
+- The budget is for each module. PAGES gives what's left to do, so a list replaces the earlier ones only for a machine that sends neither RETIRED nor STUCK.
+- RETIRED and STUCK reports are kept while they don't hold. They hold, or hold again, whenever the latest report about the installed module has their machine, boot and slot.
+- The limit of 100,000 pages counts retired and stuck pages together, each page once, whether or not their reports hold.
 - The thresholds in README.md stand, and no fault expires.
 - Faults are worked out afresh for each question, so strays and cells can later become part of a row, a column or a bank.
 - Suppressed errors go to the address that reports them. So two addresses in a storm make a row, even a stuck cell and one stray.
@@ -31,6 +33,6 @@ None.
 - The machines' clocks, and not the order of arrival, decide where a module is. Within one second, the greater id wins.
 - A history takes a module to stay in a slot from its first report there to its last in the same boot. Successive stays in one slot are shown as one, even if it was out in between. A module that leaves and returns within one boot has a single stay there, which spans its time away.
 - Stays that begin in the same second are listed by when they end, then by machine and slot. So the last one listed may not be where the module is.
-- A full module takes no more errors, even at known addresses, but can still be moved or removed. While it's installed it justifies a trip, even if it has only strays.
+- A full module takes no more errors, even at known addresses, but can still be moved or removed, and have its pages reported. While it's installed it justifies a trip, even if it has only strays.
 - TOKENS may also be a JSON object from tokens to names. A token's 16 bytes are counted after its escapes are read.
 - A technician's connection is closed after ten idle minutes, or a line of over 512 bytes.
