@@ -6,7 +6,7 @@ import server/rules
 import server/saved_state
 import ./report { Report, ReportId, Serial }
 import ./signing { Signer }
-import ./state { ModuleFull, State, database }
+import ./state { ModuleFull, State, TooManyPages, database }
 
 const max_datagram_size = 512
 
@@ -79,6 +79,7 @@ fn respond(text: Str) -> Text? {
   database.change(rules.no_caller(), (state, _) => state.record(received)) catch e {
     match e {
       ModuleFull(_) => return "REFUSED {id} full"
+      TooManyPages(_) => return "REFUSED {id} limit"
       // The store logs why it can't save. A line for each report would flood the log in a storm.
       error.Error(_) => return "RETRY {id}"
     }

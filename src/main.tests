@@ -255,7 +255,13 @@ test "a machine whose clock isn't set is told so, and can then report its new mo
 }
 
 test "a report of any verb is believed from the first second of 2020" {
-  (verb, rest) = each(("EMPTY", "0"), ("HOLDS", "0 S"), ("ERROR", "0 S 1 2 3 0"))
+  (verb, rest) = each(
+    ("EMPTY", "0"),
+    ("HOLDS", "0 S"),
+    ("ERROR", "0 S 1 2 3 0"),
+    ("RETIRED", "0 S 64"),
+    ("STUCK", "0 S 64"),
+  )
   with_server(() => {
     expect tell("{verb} m b 1 1577836799 {rest}") == "REFUSED m b 1 past"
     expect tell("{verb} m b 1 1577836800 {rest}") == "OK m b 1"
@@ -311,7 +317,7 @@ test "two modules that give a placeholder serial aren't taken for one" {
 }
 
 test "a serial that's all zeros or all letters F is refused, and no other" {
-  (verb, rest) = each(("HOLDS", ""), ("ERROR", " 1 2 3 0"))
+  (verb, rest) = each(("HOLDS", ""), ("ERROR", " 1 2 3 0"), ("RETIRED", " 64"), ("STUCK", " 64"))
   with_server(() => {
     for serial in ["0", "0000", "FFFFFFFF", "ffFF"] {
       expect tell("{verb} m b 0 1700000000 0 {serial}{rest}") == "REFUSED m b 0 serial"

@@ -11,17 +11,22 @@ pub fn counted(arrivals: [Report]) -> List<Report> {
   arrivals.group_by(report => report.id).map((_, copies) => copies[0])
 }
 
-// Why a report with a new id is refused. This is for a module that isn't full.
+// Why a report with a new id is refused. This is for a module that has reached neither limit.
 pub fn refusal(report: Report, now: Moment) -> Text? {
   if report.time.seconds() < 1_577_836_800 { return "past" }
   if report.time.seconds() > now.seconds() + 300 { return "future" }
-  (:error(serial, _) | :holds(serial)) = report.event else return none
+  serial = try serial_in(report)
   placeholders = ["0".repeat(serial.size), "f".repeat(serial.size)]
   if placeholders.has(serial.lower_ascii()) { "serial" } else { none }
 }
 
+fn serial_in(report: Report) -> Serial? {
+  (:error(serial, _) | :attempt(serial, _, _) | :holds(serial)) = report.event else return none
+  serial
+}
+
 pub fn reports_of(serial: Serial, reports: [Report]) -> List<Report> {
-  reports.filter(report => report.event is :error(named, _) | :holds(named) and named == serial)
+  reports.filter(report => serial_in(report) == serial)
 }
 
 pub fn errors_in(reports: [Report]) -> Int {

@@ -190,3 +190,10 @@ test "an address in a failing bank earns its page with its second error" {
   expect ask(state, "PAGES 64") == ["OK 1", "B machine=m slot=0 pages=320"]
   expect ask(state, "ERRORS B").has("bank bank=0 row=5 column=5 reported=2 suppressed=0")
 }
+
+test "a report of a page counts as a HOLDS for MODULES and HISTORY" {
+  earlier: List<Text> = ["ERROR east 1 0 S 1 2 3 0", "HOLDS west 2 7 T"]
+  state = state_after(earlier + ["{each("RETIRED", "STUCK")} west 3 7 S 130"])
+  expect ask(state, "MODULES") == ["OK 2", "S machine=west slot=7 errors=1", "T removed errors=0"]
+  expect ask(state, "HISTORY S") == ask(state_after(earlier + ["HOLDS west 3 7 S"]), "HISTORY S")
+}

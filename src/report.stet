@@ -1,5 +1,5 @@
 // What a machine tells the collector, and how that's written in a datagram.
-import ./layout { Address, Bank, Column, Row }
+import ./layout { Address, Bank, Column, Page, Row }
 
 const max_name_size = 64
 
@@ -20,12 +20,20 @@ pub ReportId is Ordered
 // `suppressed` counts the module's errors since its last report that got no report of their own.
 pub data CorrectedError { address: Address, suppressed: u32 }
 
-// A slot's module has had an error, or the slot holds that module, or it holds none.
-pub type Event = error(Serial, CorrectedError) | holds(Serial) | empty
+// A machine has taken a page out of use, or it has tried and couldn't.
+pub type Outcome = retired | stuck
+
+// A slot's module has had an error, or an attempt to retire a page. Or the slot just holds that
+// module, or it holds none.
+pub type Event =
+  | error(Serial, CorrectedError)
+  | attempt(Serial, Page, Outcome)
+  | holds(Serial)
+  | empty
 
 pub fn Event.serial(self) -> Serial? {
   match self {
-    :error(serial, _) | :holds(serial) => serial
+    :error(serial, _) | :attempt(serial, _, _) | :holds(serial) => serial
     :empty => none
   }
 }
@@ -37,7 +45,7 @@ pub fn Event.errors(self) -> Size {
 pub data Report { id: ReportId, time: Moment, slot: Slot, event: Event }
 
 pub spec fn Report.has_placeholder(self) -> Bool {
-  @event is :error(serial, _) | :holds(serial)
+  @event is :error(serial, _) | :attempt(serial, _, _) | :holds(serial)
     and ((every byte in serial.bytes { byte == '0' })
       or every byte in serial.bytes { byte == 'F' or byte == 'f' })
 }
@@ -48,7 +56,7 @@ pub type ParseError = not_a_report | malformed(ReportId)
 pub fn parse(text: Str) -> Report fails ParseError {
   words = text.words().list()
   [verb, machine, boot, sequence, ..] = words[..] else fail :not_a_report
-  if verb is not "ERROR" | "HOLDS" | "EMPTY" { fail :not_a_report }
+  if verb is not "ERROR" | "RETIRED" | "STUCK" | "HOLDS" | "EMPTY" { fail :not_a_report }
   id = parse_id(machine, boot, sequence) else fail :not_a_report
   parse_body(id, verb, words[4..]) else fail :malformed(id)
 }
@@ -81,11 +89,15 @@ fn parse_event(verb: Str, words: [Str]) -> Event? {
       error = CorrectedError { address, suppressed: try u32.of(try parse_number(suppressed)) }
       :error(try Name.of(serial), error)
     }
+    ("RETIRED", [serial, page]) => :attempt(try Name.of(serial), try parse_page(page), :retired)
+    ("STUCK", [serial, page]) => :attempt(try Name.of(serial), try parse_page(page), :stuck)
     ("HOLDS", [serial]) => :holds(try Name.of(serial))
     ("EMPTY", []) => :empty
     else => none
   }
 }
+
+fn parse_page(word: Str) -> Page? { Page.of(try parse_number(word)) }
 
 fn parse_address(bank: Str, row: Str, column: Str) -> Address? {
   Address {

@@ -35,3 +35,13 @@ test "a name has at most 64 bytes" {
   expect parse("ERROR {"m".repeat(64)} b 1 1000 0 S 1 2 3 0").id.machine.size == 64
   expect parse("ERROR {"m".repeat(65)} b 1 1000 0 S 1 2 3 0") fails :not_a_report
 }
+
+test "an attempt to retire a page reads back as it was written" (page: Page) {
+  expect parse("RETIRED m b 1 1000 0 S {page}").event == :attempt("S", page, :retired)
+  expect parse("STUCK m b 1 1000 0 S {page}").event == :attempt("S", page, :stuck)
+}
+
+test "an attempt names one page of one module" {
+  rest = each("", "S", "64", "S -1", "S 8388608", "S 64 65", "S/1 64")
+  expect parse("{each("RETIRED", "STUCK")} m b 1 1000 0 {rest}") fails :malformed(_)
+}

@@ -93,6 +93,7 @@ pub fn garbled(edit rng: random.Rng, report: Report) -> Report {
   for _ in 0..1 << rng.below(7) { serial.push(letters[rng.below(letters.size)]) }
   event: Event = match (report.event, rng.below(2)) {
     (:error(_, error), 0) => :error(serial, error)
+    (:attempt(_, page, outcome), 0) => :attempt(serial, page, outcome)
     (:holds(_), 0) => :holds(serial)
     else => report.event
   }
@@ -113,6 +114,8 @@ pub fn report_text(report: Report) -> Text {
   match report.event {
     :error(serial, CorrectedError { address, suppressed }) =>
       "ERROR {header} {serial} {address.bank} {address.row} {address.column} {suppressed}"
+    :attempt(serial, page, :retired) => "RETIRED {header} {serial} {page}"
+    :attempt(serial, page, :stuck) => "STUCK {header} {serial} {page}"
     :holds(serial) => "HOLDS {header} {serial}"
     :empty => "EMPTY {header}"
   }

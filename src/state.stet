@@ -1,6 +1,7 @@
 // The stored data, and how a report changes it.
 import server/saved_state
 import server/store
+import ./attempts { Attempts }
 import ./layout { Address }
 import ./receipts { Receipts }
 import ./report { CorrectedError, Report, ReportId, Serial }
@@ -15,6 +16,7 @@ pub type State {
   tallies: store.Table<(Serial, Address), Tally> = store.Table(),
   receipts: Receipts = Receipts.new(),
   pub readonly whereabouts: Whereabouts = Whereabouts.new(),
+  attempts: Attempts = Attempts.new(),
 }
 
 pub State is store.Tables
@@ -22,7 +24,9 @@ pub State is store.Tables
 pub const database = saved_state.Database<State>.new()
 
 pub fn State.new() -> State {
-  claim result.receipts.is_valid() and result.whereabouts.reflects([])
+  claim result.receipts.is_valid()
+    and result.whereabouts.reflects([])
+    and result.attempts.reflects([])
   claim every id: ReportId { not result.receipts.covers(id) }
 
   State {}
@@ -65,6 +69,7 @@ spec fn adds_report(tally: Tally, so_far: Tally?, time: Moment) -> Bool {
 }
 
 pub data ModuleFull {}
+pub data TooManyPages {}
 
 // A report whose id has been recorded before changes nothing.
 pub fn State.record(edit self, report: Report) {
@@ -94,13 +99,20 @@ pub fn State.record(edit self, report: Report) {
       or @tallies.row(key) == (old @tallies).row(key)
   }
 
-  // Only a new error in a full module is refused.
+  // Only a new error in a full module is refused, or a new report of one page too many.
   claim if (old @receipts).is_valid() {
-    fails
+    (fails ModuleFull)
       == (not (old @receipts).covers(report.id)
         and report.event is :error(serial, _)
         and (old self).address_count(serial) >= 100_000)
   }
+
+  claim if (old @receipts).is_valid() {
+    (fails TooManyPages)
+      == (not (old @receipts).covers(report.id) and (old @attempts).is_over_limit(report))
+  }
+
+  claim fails == (fails ModuleFull or fails TooManyPages)
 
   // A repeat or a refused report changes nothing, so it doesn't move a module either.
   claim if fails or ((old @receipts).is_valid() and (old @receipts).covers(report.id)) {
@@ -121,11 +133,20 @@ pub fn State.record(edit self, report: Report) {
     }
   }
 
+  // And in which pages are retired or stuck.
+  claim if succeeds and not (old @receipts).has(report.id) {
+    every earlier: List<Report> {
+      if (old @attempts).reflects(earlier) { @attempts.reflects(earlier + [report]) }
+    }
+  }
+
   if @receipts.has(report.id) { return }
   if report.event is :error(serial, _) and @is_full(serial) { fail ModuleFull {} }
+  if @attempts.is_over_limit(report) { fail TooManyPages {} }
 
   @receipts.add(report.id)
   @whereabouts.note(report)
+  @attempts.note(report)
   if report.event is :error(serial, error) { @count_error(serial, error, report.time) }
 }
 

@@ -86,3 +86,43 @@ test "a full module can still be moved and removed, and stays full" {
   expect state.whereabouts.place_of("S") is none
   expect state.is_full("S")
 }
+
+test "a full module takes reports of its pages" {
+  var state = with_full_module()
+  state.record(report.parse("{each("RETIRED", "STUCK")} west b 1 20 7 S 130"))
+  expect state.whereabouts.place_of("S") == Place { machine: "west", slot: 7 }
+}
+
+test "a slot can report 100,000 pages of a module in one boot, and a refusal leaves no trace" {
+  set_time_limit(120s)
+  var state = State.new()
+  for page in 0..100_000 {
+    verb = if page % 2 == 0 { "RETIRED" } else { "STUCK" }
+    state.record(report.parse("{verb} m b {page} 10 0 S {page}"))
+  }
+
+  history = state.whereabouts.history("S")
+  for verb in ["RETIRED", "STUCK"] {
+    refused = report.parse("{verb} m b 100000 20 0 S 100000")
+    expect state.record(refused) fails TooManyPages {}
+    expect not state.receipts.has(refused.id)
+  }
+
+  expect state.whereabouts.history("S") == history
+  expect state.attempts.deciding.size() == 100_000
+
+  // A repeat, a known page, an error, and any other boot, machine, slot or module are all taken.
+  for text in [
+    "RETIRED m b 0 20 0 S 100000",
+    "STUCK m b 100000 20 0 S 8",
+    "ERROR m b 100001 20 0 S 1 2 3 0",
+    "RETIRED m b1 0 20 0 S 100000",
+    "RETIRED m1 b 0 20 0 S 100000",
+    "RETIRED m b 100002 20 1 S 100000",
+    "RETIRED m b 100003 20 0 S1 100000",
+  ] {
+    state.record(report.parse(text))
+  }
+
+  expect state.attempts.deciding.size() == 100_004
+}

@@ -39,7 +39,7 @@ spec fn place_in(report: Report) -> Place {
 spec fn stamp_of(report: Report) -> Stamp { Stamp { time: report.time, id: report.id } }
 
 spec fn names(report: Report, serial: Serial) -> Bool {
-  report.event is :error(named, _) | :holds(named) and named == serial
+  report.event is :error(named, _) | :attempt(named, _, _) | :holds(named) and named == serial
 }
 
 // Whether no later report is about the same slot or this module.
