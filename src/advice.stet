@@ -1,4 +1,5 @@
-// What technicians are told to do about the installed modules.
+// What technicians are told to do about the installed modules, and what has been done.
+import ./attempts { Attempt }
 import ./faults { Fault, diagnose }
 import ./layout { Address, Page }
 import ./repair { TripReason, pages_to_retire, trip_reason }
@@ -8,6 +9,7 @@ import ./whereabouts { Place }
 
 pub data Retirement { serial: Serial, place: Place, pages: List<Page> }
 pub data Trip { serial: Serial, place: Place, reason: TripReason }
+pub data Repair { page: Page, attempt: Attempt, is_faulty: Bool }
 
 pub fn retirements(state: State, budget: Size) -> List<Retirement> {
   claim every retirement in result {
@@ -69,6 +71,19 @@ pub fn trips(state: State, budget: Size) -> List<Trip> {
     trip_reason(faults_of(state, serial), budget, state.is_full(serial))
       .map(reason => Trip { serial, place, reason })
   })
+}
+
+// Returns each page of the module that's retired or stuck, in order.
+pub fn repairs(state: State, serial: Serial) -> List<Repair> {
+  claim every made: Repair {
+    result.has(made)
+      == (state.attempt_at(serial, made.page) == made.attempt
+        and made.is_faulty == repair.is_earned(faults_of(state, serial), made.page))
+  }
+
+  faulty = repair.earned_pages(faults_of(state, serial))
+  state.attempts_on(serial)
+    .map(((page, attempt)) => { Repair { page, attempt, is_faulty: faulty.has(page) } })
 }
 
 fn faults_of(state: State, serial: Serial) -> List<Fault> {

@@ -15,6 +15,7 @@ pub fn expect_all(arrivals: [Report], budget: Size, ask: fn(Str) -> List<Text>) 
     own = model.reports_of(serial, reports)
     if own.is_empty() {
       expect ask("FAULTS {serial}") == ["ERR unknown-module"]
+      expect ask("REPAIRS {serial}") == ["ERR unknown-module"]
       continue
     }
 
@@ -22,6 +23,9 @@ pub fn expect_all(arrivals: [Report], budget: Size, ask: fn(Str) -> List<Text>) 
     expect body(ask("HISTORY {serial}")) == history_lines(serial, reports)
     expect body(ask("ERRORS {serial}")).sorted() == error_lines(spots).sorted()
     expect_faults(body(ask("FAULTS {serial}")), spots)
+
+    outcomes = model.outcomes(serial, reports)
+    expect body(ask("REPAIRS {serial}")) == repair_lines(spots, outcomes)
 
     place = model.place_of(serial, reports)
     label = "{serial} {place.map(place_text) else "removed"}"
@@ -71,6 +75,15 @@ fn error_lines(spots: [Spot]) -> List<Text> {
     owner = regions.get(address).map(region_text) else "stray"
     kind = owner.cut(' ').0
     "{kind} bank={address.bank} row={address.row} column={address.column} {counts_text([spot])}"
+  })
+}
+
+fn repair_lines(spots: [Spot], outcomes: model.Outcomes) -> List<Text> {
+  faulty = model.faulty_pages(spots)
+  outcomes.entry_list().sorted_by(entry => entry.key).map(entry => {
+    (outcome, time) = entry.value
+    word = if outcome is :retired { "retired" } else { "stuck" }
+    "{word} page={entry.key} faulty={if faulty.has(entry.key) { "yes" } else { "no" }} time={time}"
   })
 }
 

@@ -67,3 +67,12 @@ pub fn Attempts.note(edit self, report: Report) {
   if @deciding.get(key) is some(so_far) and so_far.sequence > report.id.sequence { return }
   @deciding.put(key, Attempt { outcome, sequence: report.id.sequence, time: report.time })
 }
+
+// Returns what one slot has reported of a module in one boot, in order of page.
+pub fn Attempts.made_in(self, serial: Serial, place: Place, boot: Name) -> List<(Page, Attempt)> {
+  claim every page: Page, attempt: Attempt {
+    result.has((page, attempt)) == (@deciding.row((serial, place, boot, page)) == attempt)
+  }
+
+  @deciding.all().under((serial, place, boot)).map(row => (row.key().3, row.value()))
+}

@@ -421,3 +421,33 @@ test "while the disk is full, a repeat still gets OK, and what can't be trusted 
     expect tell("HOLDS m b 1 1700000000 0 S") == "OK m b 1"
   })
 }
+
+test "a report of a page is refused, or taken for a repeat, as a HOLDS would be" {
+  with_server(() => {
+    expect tell("RETIRED m b 1 1700000000 0 S 8388608") == "REFUSED m b 1 malformed"
+    expect tell("STUCK m b 1 1700000000 0 S") == "REFUSED m b 1 malformed"
+    expect tell("RETIRED m b 1 30 0 S 64") == "REFUSED m b 1 past"
+    expect tell("RETIRED m b 1 {1 << 36} 0 S 64") == "REFUSED m b 1 future"
+    expect tell("STUCK m b 1 1700000000 0 0000 64") == "REFUSED m b 1 serial"
+    expect ask("REPAIRS S") == ["ERR unknown-module"]
+
+    expect tell("HOLDS m b 1 1700000000 0 S") == "OK m b 1"
+    expect tell("RETIRED m b 1 1700000000 0 S 64") == "OK m b 1"
+    expect ask("REPAIRS S") == ["OK 0"]
+    expect tell("RETIRED m b 2 1700000000 0 S 8388607") == "OK m b 2"
+  })
+}
+
+test "of reports about one page that arrive at once, the greatest number decides" {
+  verbs = ["RETIRED", "RETIRED", "RETIRED", "STUCK"]
+  with_server(() => {
+    replies = simulate(only: [], () => {
+      tasks.map_index(4, i => tell("{verbs[i]} m b {i} {1_700_000_003 - i} 0 S 64", "socket-{i}"))
+    })
+
+    expect replies == ["OK m b 0", "OK m b 1", "OK m b 2", "OK m b 3"]
+    power_loss()
+    start([])
+    expect ask("REPAIRS S") == ["OK 1", "stuck page=64 faulty=no time=2023-11-14T22:13:20.000Z"]
+  })
+}

@@ -2,7 +2,7 @@
 // list of reports, and calls none of the collector's code, so that it shares none of its mistakes.
 import ./faults { Region }
 import ./layout { Address }
-import ./report { Report, Serial }
+import ./report { Outcome, Report, Serial }
 import ./tally { Spot, Tally }
 import ./whereabouts { Place, Stay }
 
@@ -155,6 +155,27 @@ pub fn repairs(spots: [Spot]) -> Map<List<Int>, Int> {
   }
 
   covered
+}
+
+pub fn faulty_pages(spots: [Spot]) -> Set<Int> {
+  Set.of(repairs(spots).keys().flat_map(pages => pages))
+}
+
+// For each retired or stuck page, which it is, and the time of the report that decided.
+pub type Outcomes = Map<Int, (Outcome, Moment)>
+
+pub fn outcomes(serial: Serial, reports: [Report]) -> Outcomes {
+  var found = Outcomes()
+  own = reports_of(serial, reports)
+  last_seen = latest(own) else return found
+  for report in own.sorted_by(report => report.id.sequence) {
+    :attempt(_, page, outcome) = report.event else continue
+    if place_of(serial, reports) == place_in(report) and report.id.boot == last_seen.id.boot {
+      found[page] = (outcome, report.time)
+    }
+  }
+
+  found
 }
 
 // Returns the most errors that the budget can cover, and the fewest pages that do so.

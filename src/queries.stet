@@ -1,5 +1,5 @@
 // The technicians' questions, and the lines that answer them.
-import ./advice { Retirement, Trip }
+import ./advice { Repair, Retirement, Trip }
 import ./faults { Diagnosis, Region, diagnose }
 import ./layout { Address }
 import ./report { Name, Serial }
@@ -12,6 +12,7 @@ pub type Query =
   | history(Serial)
   | faults(Serial)
   | errors(Serial)
+  | repairs(Serial)
   | pages(budget: Size)
   | trips(budget: Size)
 
@@ -21,6 +22,7 @@ pub fn parse(line: Str) -> Query? {
     ["HISTORY", serial] => :history(try Name.of(serial))
     ["FAULTS", serial] => :faults(try Name.of(serial))
     ["ERRORS", serial] => :errors(try Name.of(serial))
+    ["REPAIRS", serial] => :repairs(try Name.of(serial))
     ["PAGES", budget] => :pages(try parse_budget(budget))
     ["TRIPS", budget] => :trips(try parse_budget(budget))
     else => none
@@ -31,7 +33,7 @@ fn parse_budget(word: Str) -> Size? { Size.of(try report.parse_number(word)) }
 
 // Returns the whole reply, in which every line ends with a newline.
 pub fn answer(state: State, query: Query) -> Text {
-  if query is :history(serial) | :faults(serial) | :errors(serial)
+  if query is :history(serial) | :faults(serial) | :errors(serial) | :repairs(serial)
       and not state.whereabouts.knows(serial) {
     return "ERR unknown-module\n"
   }
@@ -41,6 +43,7 @@ pub fn answer(state: State, query: Query) -> Text {
     :history(serial) => history_lines(state.whereabouts, serial)
     :faults(serial) => fault_lines(diagnose(state.spots(serial)))
     :errors(serial) => error_lines(diagnose(state.spots(serial)))
+    :repairs(serial) => advice.repairs(state, serial).map(repair_line)
     :pages(budget) => advice.retirements(state, budget).map(retirement_line)
     :trips(budget) => advice.trips(state, budget).map(trip_line)
   }
@@ -76,6 +79,11 @@ fn error_lines(diagnosis: Diagnosis) -> List<Text> {
 
   for spot in diagnosis.strays { lines.push("stray {spot_text(spot)}") }
   lines
+}
+
+fn repair_line(repair: Repair) -> Text {
+  faulty = if repair.is_faulty { "yes" } else { "no" }
+  "{repair.attempt.outcome.name} page={repair.page} faulty={faulty} time={repair.attempt.time}"
 }
 
 fn retirement_line(retirement: Retirement) -> Text {

@@ -42,7 +42,7 @@ test "faults are listed with the strays, and each address names what it belongs 
 
 test "a module that was never reported is unknown, and not healthy" {
   state = state_after(["HOLDS m 1 0 S1"])
-  expect ask(state, "{each("HISTORY", "FAULTS", "ERRORS")} S") == ["ERR unknown-module"]
+  expect ask(state, "{each("HISTORY", "FAULTS", "ERRORS", "REPAIRS")} S") == ["ERR unknown-module"]
 }
 
 test "errors follow a module to its next machine, and its successor starts clean" {
@@ -196,4 +196,60 @@ test "a report of a page counts as a HOLDS for MODULES and HISTORY" {
   state = state_after(earlier + ["{each("RETIRED", "STUCK")} west 3 7 S 130"])
   expect ask(state, "MODULES") == ["OK 2", "S machine=west slot=7 errors=1", "T removed errors=0"]
   expect ask(state, "HISTORY S") == ask(state_after(earlier + ["HOLDS west 3 7 S"]), "HISTORY S")
+}
+
+// ## Retired and stuck pages
+
+const at_t = "time=2023-11-14T22:13:20.000Z"
+
+// Records whole reports, in which a time is written as T or as T+seconds.
+fn State.hear(edit self, reports: [Text]) {
+  for text in reports {
+    var words = text.words().map(word => "{word}")
+    words[4] = "{1_700_000_000 + (words[4].cut('+').1?.to_int() else 0)}"
+    @record(report.parse(words.join(" ")))
+  }
+}
+
+test "the greatest number decides about a page, whatever the times and the order of arrival" {
+  var state = State.new()
+  reports: List<Text> = ["STUCK m b 8 T 0 S 130", "RETIRED m b 7 T+5 0 S 130"]
+  state.hear(each(reports, reports.reversed()))
+  expect ask(state, "REPAIRS S") == ["OK 1", "stuck page=130 faulty=no {at_t}"]
+}
+
+test "a reboot, a move or a removal puts pages back into use" {
+  var state = State.new()
+  state.hear(["ERROR m b 1 T 0 S 0 1 1 2", "RETIRED m b 2 T 0 S 64"])
+  expect ask(state, "REPAIRS S") == ["OK 1", "retired page=64 faulty=yes {at_t}"]
+
+  state.hear([
+    each(
+      "HOLDS m c 1 T+1 0 S",
+      "HOLDS m b 3 T 1 S",
+      "HOLDS w b 1 T 0 S",
+      "EMPTY m b 3 T 0",
+      "HOLDS m b 3 T 0 S1",
+    ),
+  ])
+  expect ask(state, "REPAIRS S") == ["OK 0"]
+}
+
+test "a boot's reports hold again once it has the latest word on the module" {
+  var state = State.new()
+  state.hear(["HOLDS m c 1 T+100 0 S", "RETIRED m b 1 T 0 S 64"])
+  expect ask(state, "REPAIRS S") == ["OK 0"]
+
+  state.hear(["HOLDS m b 2 T+200 0 S"])
+  expect ask(state, "REPAIRS S") == ["OK 1", "retired page=64 faulty=no {at_t}"]
+}
+
+test "pages are in order of their numbers, however many digits those have" {
+  var state = State.new()
+  for sequence, page in [8_388_607, 1000, 64, 0, 256] {
+    state.hear(["RETIRED m b {sequence} T 0 S {page}"])
+  }
+
+  expect ask(state, "REPAIRS S")[1..]
+    == [0, 64, 256, 1000, 8_388_607].map(page => "retired page={page} faulty=no {at_t}")
 }

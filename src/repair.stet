@@ -238,6 +238,13 @@ fn pages_of(region: Region) -> List<Page> {
   }
 }
 
+// Returns every page that an unlimited budget would pay for.
+pub fn earned_pages(faults: [Fault]) -> Set<Page> {
+  claim every page: Page { result.has(page) == is_earned(faults, page) }
+
+  pages_needed(faults + noisy_cells(faults))
+}
+
 fn pages_needed(faults: [Fault]) -> Set<Page> {
   claim every page: Page { result.has(page) == is_faulty(faults, page) }
 

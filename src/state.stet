@@ -1,8 +1,8 @@
 // The stored data, and how a report changes it.
 import server/saved_state
 import server/store
-import ./attempts { Attempts }
-import ./layout { Address }
+import ./attempts { Attempt, Attempts }
+import ./layout { Address, Page }
 import ./receipts { Receipts }
 import ./report { CorrectedError, Report, ReportId, Serial }
 import ./tally { Spot, Tally }
@@ -190,4 +190,21 @@ pub fn State.spots(self, serial: Serial) -> List<Spot> {
   }
 
   spots
+}
+
+// A reboot or a move puts pages back into use, so only the module's present slot and boot count.
+pub spec fn State.attempt_at(self, serial: Serial, page: Page) -> Attempt? {
+  place = try @whereabouts.place_of(serial)
+  @attempts.deciding.row((serial, place, try @whereabouts.boot_of(serial), page))
+}
+
+// Returns each page of the module that's retired or stuck, in order.
+pub fn State.attempts_on(self, serial: Serial) -> List<(Page, Attempt)> {
+  claim every page: Page, attempt: Attempt {
+    result.has((page, attempt)) == (@attempt_at(serial, page) == attempt)
+  }
+
+  place = @whereabouts.place_of(serial) else return []
+  boot = @whereabouts.boot_of(serial) else panic("an installed module has been reported")
+  @attempts.made_in(serial, place, boot)
 }

@@ -140,6 +140,20 @@ pub fn Whereabouts.place_of(self, serial: Serial) -> Place? {
   if @latest_of_place.get(sighting.place) == sighting.stamp { sighting.place } else { none }
 }
 
+// The boot of the latest report about a module, which is the one that decides its place.
+pub fn Whereabouts.boot_of(self, serial: Serial) -> Name? {
+  claim every reports: List<Report>, report: Report {
+    if @reflects(reports)
+        and reports.has(report)
+        and names(report, serial)
+        and is_last_word(report, serial, reports) {
+      result == report.id.boot
+    }
+  }
+
+  @latest_of_module.get(serial)?.stamp.id.boot
+}
+
 pub fn Whereabouts.installed(self) -> List<(Serial, Place)> {
   claim every (serial, place) in result { @place_of(serial) == place }
   claim every serial: Serial {
