@@ -2,7 +2,7 @@
 import ./attempts { Attempt }
 import ./faults { Fault, diagnose }
 import ./layout { Address, Page }
-import ./repair { TripReason, pages_to_retire, trip_reason }
+import ./repair { Progress, TripReason, pages_to_retire, trip_reason }
 import ./report { Serial }
 import ./state { State }
 import ./whereabouts { Place }
@@ -63,14 +63,23 @@ pub fn trips(state: State, budget: Size) -> List<Trip> {
   claim every trip: Trip {
     result.has(trip)
       == (state.whereabouts.place_of(trip.serial) == trip.place
-        and trip_reason(faults_of(state, trip.serial), budget, state.is_full(trip.serial))
-          == trip.reason)
+        and reason_for_trip(state, trip.serial, budget) == trip.reason)
   }
 
   state.whereabouts.installed().filter_map(((serial, place)) => {
-    trip_reason(faults_of(state, serial), budget, state.is_full(serial))
-      .map(reason => Trip { serial, place, reason })
+    reason_for_trip(state, serial, budget).map(reason => Trip { serial, place, reason })
   })
+}
+
+fn reason_for_trip(state: State, serial: Serial, budget: Size) -> TripReason? {
+  claim result == trip_reason(
+    faults_of(state, serial),
+    budget,
+    state.is_full(serial),
+    progress_of(state, serial),
+  )
+
+  trip_reason(faults_of(state, serial), budget, state.is_full(serial), progress_of(state, serial))
 }
 
 // Returns each page of the module that's retired or stuck, in order.
@@ -95,4 +104,21 @@ fn faults_of(state: State, serial: Serial) -> List<Fault> {
   }
 
   diagnose(state.spots(serial)).faults
+}
+
+fn progress_of(state: State, serial: Serial) -> Progress {
+  claim every page: Page {
+    result.retired.has(page) == (state.attempt_at(serial, page)?.outcome == :retired)
+      and result.stuck.has(page) == (state.attempt_at(serial, page)?.outcome == :stuck)
+  }
+
+  var progress = Progress {}
+  for (page, attempt) in state.attempts_on(serial) {
+    match attempt.outcome {
+      :retired => progress.retired.add(page)
+      :stuck => progress.stuck.add(page)
+    }
+  }
+
+  progress
 }

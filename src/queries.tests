@@ -253,3 +253,35 @@ test "pages are in order of their numbers, however many digits those have" {
   expect ask(state, "REPAIRS S")[1..]
     == [0, 64, 256, 1000, 8_388_607].map(page => "retired page={page} faulty=no {at_t}")
 }
+
+// Returns the reason for a trip to S in slot 0 of m, which is empty if there's none.
+fn trip_to_s(state: State, budget: Size) -> Text {
+  only_line(ask(state, "TRIPS {budget}"), "S machine=m slot=0 reason=")
+}
+
+fn only_line(reply: [Text], start: Str) -> Text {
+  if reply == ["OK 0"] { return "" }
+  expect reply.size == 2 and reply[0] == "OK 1" and reply[1].starts_with(start)
+  reply[1].trim_prefix(start)
+}
+
+test "a stuck page justifies a trip once it's faulty, and until it's retired" {
+  var state = State.new()
+  state.hear(["STUCK m b 1 T 0 S 64", "ERROR m b 2 T 0 S 0 1 1 0"])
+  expect trip_to_s(state, 0) == ""
+
+  state.hear(["ERROR m b 3 T 0 S 0 1 1 0"])
+  expect [0, 64].map(budget => trip_to_s(state, budget)) == ["stuck", "stuck"]
+
+  state.hear(["RETIRED m b 4 T 0 S 64"])
+  expect [0, 1].map(budget => trip_to_s(state, budget)) == ["budget", ""]
+}
+
+test "a budget that was spent on sound pages justifies a trip only when a fault needs it" {
+  var state = State.new()
+  state.hear(["RETIRED m b 1 T 0 S 1000", "RETIRED m b 2 T 0 S 1001"])
+  expect trip_to_s(state, 0) == ""
+
+  state.hear(["ERROR m b 3 T 0 S 0 1 1 1"])
+  expect [1, 2, 3].map(budget => trip_to_s(state, budget)) == ["budget", "budget", ""]
+}

@@ -5,29 +5,80 @@ import ./faults { Fault, Kind, Region, has_no_cell_in_row, has_no_wide_fault_in_
 import ./layout { Address, Page, pages_per_row }
 import ./tally { Spot }
 
-// A column or a bank has a page in every row, so only a new module mends it. `budget` means that
-// the module's cells and rows take more pages than may be retired, and `full` that it has had
-// errors at so many addresses that the collector takes no more.
-pub type TripReason = bank | column | budget | full
+// The pages of one module that its machine has taken out of use, and those that it couldn't.
+pub data Progress { retired: Set<Page> = Set(), stuck: Set<Page> = Set() }
 
-pub fn trip_reason(faults: [Fault], budget: Size, is_full: Bool = false) -> TripReason? {
-  claim (result is none)
-    == (not is_full and pages_needed(faults).size <= budget and are_retirable(faults))
+// Returns those of the pages that are neither retired nor stuck.
+fn Progress.left_of(self, take pages: List<Page>) -> List<Page> {
+  claim every page: Page {
+    result.has(page) == ((old pages).has(page) and @is_open(page))
+  }
+
+  claim if (old pages).all_distinct(page => page) { result.all_distinct(page => page) }
+  claim result.size <= (old pages).size
+
+  pages.retain(page => not @retired.has(page) and not @stuck.has(page))
+  pages
+}
+
+pub spec fn Progress.is_open(self, page: Page) -> Bool {
+  not @retired.has(page) and not @stuck.has(page)
+}
+
+// Every retired page has used up some of the budget, whether or not it's faulty.
+pub fn Progress.remaining(self, budget: Size) -> Size {
+  claim result == if @retired.size < budget { budget - @retired.size } else { 0 }
+
+  max(budget - @retired.size, 0)
+}
+
+// A column or a bank has a page in every row, so only a new module mends it. `stuck` means that a
+// faulty page couldn't be retired. `budget` means that the module's cells and rows take more pages
+// than may be retired, in all or from now on, and `full` that it has had errors at so many
+// addresses that the collector takes no more.
+pub type TripReason = bank | column | stuck | budget | full
+
+pub fn trip_reason(
+  faults: [Fault],
+  budget: Size,
+  is_full: Bool = false,
+  progress: Progress = Progress {},
+) -> TripReason? {
+  spec can_retire = are_retirable(faults) and not has_stuck_page(faults, progress)
+  claim (result is none) == (not is_full and can_retire and fits(faults, budget, progress))
 
   // The reason is true, and no graver one is.
   claim match result {
     some(:bank) => any fault in faults { fault.region is :bank(_) }
     some(:column) => (any fault in faults { fault.region is :column(_, _) })
       and every fault in faults { fault.region is not :bank(_) }
-    some(:budget) => are_retirable(faults) and pages_needed(faults).size > budget
-    some(:full) => is_full and are_retirable(faults) and pages_needed(faults).size <= budget
+    some(:stuck) => are_retirable(faults) and has_stuck_page(faults, progress)
+    some(:budget) => can_retire and not fits(faults, budget, progress)
+    some(:full) => is_full and can_retire and fits(faults, budget, progress)
     none => true
   }
 
+  // Pages without faults never justify a trip, however many are retired or stuck.
+  claim if faults.is_empty() and not is_full { result is none }
+
   if faults.any(fault => fault.region is :bank(_)) { return :bank }
   if faults.any(fault => fault.region is :column(_, _)) { return :column }
-  if pages_needed(faults).size > budget { return :budget }
+
+  faulty = pages_needed(faults).keys()
+  if faulty.any(page => progress.stuck.has(page)) { return :stuck }
+  if faulty.size > budget { return :budget }
+  if progress.left_of(faulty).size > progress.remaining(budget) { return :budget }
   if is_full { :full } else { none }
+}
+
+spec fn has_stuck_page(faults: [Fault], progress: Progress) -> Bool {
+  any page: Page { is_faulty(faults, page) and progress.stuck.has(page) }
+}
+
+// Whether the budget can pay for all the cells and rows, and its rest for those that are left.
+spec fn fits(faults: [Fault], budget: Size, progress: Progress) -> Bool {
+  pages_needed(faults).size <= budget
+    and progress.left_of(pages_needed(faults).keys()).size <= progress.remaining(budget)
 }
 
 spec fn are_retirable(faults: [Fault]) -> Bool {

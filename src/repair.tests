@@ -82,3 +82,17 @@ test "a tight budget covers the most errors, with the fewest pages" (
   covered = spots.filter(spot => pages.has(spot.address.page())).sum(spot => spot.tally.errors())
   expect (covered, -pages.size) == best
 }
+
+test "the reason for a trip is the first of bank, column, stuck, budget and full" {
+  row = bad_row(0, 3)
+  column = List.filled_by(5, at => spot_at(1, at, 3))
+  bank = List.filled_by(32, i => spot_at(2, i, i))
+  stuck = Progress { stuck: Set.of([1]) }
+  expect trip_reason(diagnose(row + column + bank).faults, 0, true, stuck) == :bank
+  expect trip_reason(diagnose(row + column).faults, 0, true, stuck) == :column
+  expect trip_reason(diagnose(row).faults, 0, true, stuck) == :stuck
+
+  spent = Progress { retired: Set.of([9]) }
+  expect trip_reason(diagnose(row).faults, 2, true, spent) == :budget
+  expect trip_reason(diagnose(row).faults, 3, true, spent) == :full
+}
