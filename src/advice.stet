@@ -14,49 +14,74 @@ pub data Repair { page: Page, attempt: Attempt, is_faulty: Bool }
 pub fn retirements(state: State, budget: Size) -> List<Retirement> {
   claim every retirement in result {
     state.whereabouts.place_of(retirement.serial) == retirement.place
-      and retirement.pages == pages_to_retire(faults_of(state, retirement.serial), budget)
+      and retirement.pages == pages_for(state, retirement.serial, budget)
   }
 
-  // Unless an installed module justifies a trip, each error of each fault is in a listed page.
+  // Unless an installed module justifies a trip, each error of each fault is in a listed page, or
+  // in one that's retired where the module is now.
   claim every serial: Serial {
     if state.whereabouts.place_of(serial) is not none
-        and trip_reason(faults_of(state, serial), budget, state.is_full(serial)) is none {
+        and reason_for_trip(state, serial, budget) is none {
       every fault in faults_of(state, serial), spot in fault.spots {
-        any retirement in result {
-          retirement.serial == serial and retirement.pages.has(spot.address.page())
-        }
+        lists(result, serial, spot.address.page()) or is_retired(state, serial, spot.address.page())
       }
     }
   }
 
-  // Trip or no trip, a budget that can pay for all of a module's pages leaves no noisy one in use.
+  // Trip or no trip, a budget that can pay for all the pages still needed leaves out no noisy one.
   claim every serial: Serial, address: Address {
     if state.whereabouts.place_of(serial) is not none
-        and repair.pays_for_all(budget, faults_of(state, serial))
+        and repair.pays_for_all(
+          progress_of(state, serial).remaining(budget),
+          faults_of(state, serial),
+          progress_of(state, serial),
+        )
         and state.errors_at((serial, address)) >= 2 {
-      any retirement in result {
-        retirement.serial == serial and retirement.pages.has(address.page())
-      }
+      lists(result, serial, address.page()) or state.attempt_at(serial, address.page()) is not none
     }
   }
 
   claim every serial: Serial {
     if state.whereabouts.place_of(serial) is not none
-        and pages_to_retire(faults_of(state, serial), budget).size > 0 {
+        and pages_for(state, serial, budget).size > 0 {
       any retirement in result { retirement.serial == serial }
     }
   }
 
+  // No listed page is retired or stuck, or would take its module's retired pages past the budget.
+  claim every retirement in result, page in retirement.pages {
+    state.attempt_at(retirement.serial, page) is none
+  }
+
   claim every retirement in result {
-    1 <= retirement.pages.size <= budget
+    retirement.pages.size >= 1
+      and retirement.pages.size + progress_of(state, retirement.serial).retired.size <= budget
       and retirement.pages.all_distinct(page => page)
-      and repair.splits_no_fault(retirement.pages, faults_of(state, retirement.serial))
+      and repair.splits_no_fault(
+        retirement.pages,
+        faults_of(state, retirement.serial),
+        progress_of(state, retirement.serial),
+      )
   }
 
   state.whereabouts.installed().filter_map(((serial, place)) => {
-    pages = pages_to_retire(faults_of(state, serial), budget)
+    pages = pages_for(state, serial, budget)
     if pages.is_empty() { none } else { Retirement { serial, place, pages } }
   })
+}
+
+spec fn lists(all: [Retirement], serial: Serial, page: Page) -> Bool {
+  any retirement in all { retirement.serial == serial and retirement.pages.has(page) }
+}
+
+spec fn is_retired(state: State, serial: Serial, page: Page) -> Bool {
+  state.attempt_at(serial, page)?.outcome == :retired
+}
+
+fn pages_for(state: State, serial: Serial, budget: Size) -> List<Page> {
+  claim result == pages_to_retire(faults_of(state, serial), budget, progress_of(state, serial))
+
+  pages_to_retire(faults_of(state, serial), budget, progress_of(state, serial))
 }
 
 pub fn trips(state: State, budget: Size) -> List<Trip> {

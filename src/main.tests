@@ -451,3 +451,27 @@ test "of reports about one page that arrive at once, the greatest number decides
     expect ask("REPAIRS S") == ["OK 1", "stuck page=64 faulty=no time=2023-11-14T22:13:20.000Z"]
   })
 }
+
+test "a stuck page and the advice about it survive a power failure" {
+  with_server(() => {
+    for at, address in ["1 2 3", "1 2 4", "1 2 5", "2 0 600", "2 0 600"] {
+      expect tell("ERROR m b {at + 1} 1700000000 0 S {address} 0") == "OK m b {at + 1}"
+    }
+
+    expect tell("RETIRED m b 6 1700000000 0 S 130") == "OK m b 6"
+    expect tell("STUCK m b 8 1700000000 0 S 130") == "OK m b 8"
+    expect tell("RETIRED m b 7 1700000005 0 S 130") == "OK m b 7"
+
+    power_loss()
+    start([])
+    expect ask("REPAIRS S") == ["OK 1", "stuck page=130 faulty=yes time=2023-11-14T22:13:20.000Z"]
+    expect ask("PAGES 1") == ["OK 1", "S machine=m slot=0 pages=131"]
+    expect ask("PAGES 2") == ["OK 1", "S machine=m slot=0 pages=5,131"]
+    for budget in [0, 64] {
+      expect ask("TRIPS {budget}") == ["OK 1", "S machine=m slot=0 reason=stuck"]
+    }
+
+    expect tell("RETIRED m b 9 1700000000 0 S 130") == "OK m b 9"
+    expect ask("TRIPS 64") == ["OK 0"]
+  })
+}

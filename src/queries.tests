@@ -254,6 +254,11 @@ test "pages are in order of their numbers, however many digits those have" {
     == [0, 64, 256, 1000, 8_388_607].map(page => "retired page={page} faulty=no {at_t}")
 }
 
+// Returns the pages that are listed for S in slot 0 of m, which is empty if there's no line.
+fn pages_of_s(state: State, budget: Size) -> Text {
+  only_line(ask(state, "PAGES {budget}"), "S machine=m slot=0 pages=")
+}
+
 // Returns the reason for a trip to S in slot 0 of m, which is empty if there's none.
 fn trip_to_s(state: State, budget: Size) -> Text {
   only_line(ask(state, "TRIPS {budget}"), "S machine=m slot=0 reason=")
@@ -284,4 +289,92 @@ test "a budget that was spent on sound pages justifies a trip only when a fault 
 
   state.hear(["ERROR m b 3 T 0 S 0 1 1 1"])
   expect [1, 2, 3].map(budget => trip_to_s(state, budget)) == ["budget", "budget", ""]
+}
+
+test "a retired page is listed no more and uses up budget, until a reboot or a move" {
+  var state = State.new()
+  state.hear(["ERROR m b 1 T 0 S 0 1 1 2"])
+  expect pages_of_s(state, 1) == "64"
+
+  state.hear(["RETIRED m b 2 T 0 S 64"])
+  expect (pages_of_s(state, 1), trip_to_s(state, 1)) == ("", "")
+  expect ask(state, "REPAIRS S") == ["OK 1", "retired page=64 faulty=yes {at_t}"]
+
+  state.hear(["ERROR m b 3 T 0 S 0 2 2 8"])
+  expect (pages_of_s(state, 1), trip_to_s(state, 1)) == ("", "budget")
+  expect (pages_of_s(state, 2), trip_to_s(state, 2)) == ("128", "")
+
+  for text in ["HOLDS m c 1 T+100 0 S", "RETIRED m b 4 T+50 0 S 128"] {
+    state.hear([text])
+    expect ask(state, "REPAIRS S") == ["OK 0"]
+    expect pages_of_s(state, 2) == "64,128"
+  }
+
+  state.hear(["RETIRED m c 2 T+100 0 S 64"])
+  expect pages_of_s(state, 2) == "128"
+
+  state.hear(["HOLDS w c 1 T+200 3 S"])
+  expect ask(state, "PAGES 2") == ["OK 1", "S machine=w slot=3 pages=64,128"]
+
+  state.hear(["RETIRED w c 2 T+200 3 S 64", "EMPTY w c 3 T+300 3"])
+  expect ask(state, "REPAIRS S") == ["OK 0"]
+}
+
+test "a row with one page retired or stuck costs only the other, and is worth all of its errors" {
+  var state = State.new()
+  for at, address in ["1 2 3", "1 2 4", "1 2 5", "2 0 600", "2 0 600"] {
+    state.hear(["ERROR m b {at + 1} T 0 S {address} 0"])
+  }
+
+  state.hear(["RETIRED m b 6 T 0 S 130"])
+  expect [1, 2, 3].map(budget => pages_of_s(state, budget)) == ["", "131", "5,131"]
+  expect [2, 3].map(budget => trip_to_s(state, budget)) == ["budget", ""]
+
+  state.hear(["STUCK m b 8 T 0 S 130", "RETIRED m b 7 T+5 0 S 130"])
+  expect ask(state, "REPAIRS S") == ["OK 1", "stuck page=130 faulty=yes {at_t}"]
+  expect [1, 2].map(budget => pages_of_s(state, budget)) == ["131", "5,131"]
+  expect [0, 64].map(budget => trip_to_s(state, budget)) == ["stuck", "stuck"]
+
+  state.hear(["RETIRED m b 9 T 0 S 130"])
+  expect trip_to_s(state, 64) == ""
+}
+
+test "sound pages that are retired use up budget, but justify no trip by themselves" {
+  var state = State.new()
+  state.hear(["RETIRED m b 1 T 0 S 1000", "RETIRED m b 2 T 0 S 1001", "STUCK m b 3 T 0 S 64"])
+  expect ask(state, "MODULES") == ["OK 1", "S machine=m slot=0 errors=0"]
+  expect ask(state, "REPAIRS S") == [
+    "OK 3",
+    "stuck page=64 faulty=no {at_t}",
+    "retired page=1000 faulty=no {at_t}",
+    "retired page=1001 faulty=no {at_t}",
+  ]
+  expect trip_to_s(state, 0) == ""
+
+  state.hear(["ERROR m b 4 T 0 S 0 1 1 0"])
+  expect trip_to_s(state, 0) == ""
+
+  state.hear(["ERROR m b 5 T 0 S 0 1 1 0"])
+  expect trip_to_s(state, 0) == "stuck"
+
+  state.hear(["RETIRED m b 6 T 0 S 64"])
+  expect [0, 1].map(budget => trip_to_s(state, budget)) == ["budget", ""]
+
+  state.hear(["ERROR m b 7 T 0 S 0 2 2 1"])
+  expect (pages_of_s(state, 3), trip_to_s(state, 3)) == ("", "budget")
+  expect (pages_of_s(state, 4), trip_to_s(state, 4)) == ("128", "")
+}
+
+test "a retired page's errors count as ever, and its column still justifies a trip" {
+  var state = State.new()
+  state.hear(["ERROR m b 1 T 0 S 0 9 7 1000"])
+  state.hear(List.filled_by(3, i => "ERROR m b {2 + i} T 0 S 0 {100 + i} 7 0"))
+  state.hear(["RETIRED m b 5 T 0 S 576", "ERROR m b 6 T+900 0 S 0 9 7 0"])
+  expect (pages_of_s(state, 64), trip_to_s(state, 64)) == ("", "column")
+  expect ask(state, "REPAIRS S") == ["OK 1", "retired page=576 faulty=yes {at_t}"]
+  expect ask(state, "FAULTS S") == [
+    "OK 2",
+    "column bank=0 column=7 addresses=4 reported=5 suppressed=1000",
+    "strays addresses=0 reported=0 suppressed=0",
+  ]
 }

@@ -86,67 +86,81 @@ spec fn are_retirable(faults: [Fault]) -> Bool {
 }
 
 // Returns the pages of every failing cell and row, and of every noisy address in a failing column
-// or bank, or the most useful of them if they don't all fit.
-pub fn pages_to_retire(faults: [Fault], budget: Size) -> List<Page> {
-  claim result.size <= budget
-  claim every page in result { is_earned(faults, page) }
+// or bank, apart from those that are retired or stuck. If they don't all fit in what remains of the
+// budget, it returns the most useful of them.
+pub fn pages_to_retire(
+  faults: [Fault],
+  budget: Size,
+  progress: Progress = Progress {},
+) -> List<Page> {
+  spec remaining = progress.remaining(budget)
+  claim result.size <= remaining
+  claim every page in result { is_earned(faults, page) and progress.is_open(page) }
 
-  // Unless there's a trip, every faulty page is retired.
+  // Unless there's a trip, every faulty page is listed or has been retired.
   claim every page: Page {
-    if trip_reason(faults, budget) is none and is_faulty(faults, page) { result.has(page) }
+    if trip_reason(faults, budget, false, progress) is none and is_faulty(faults, page) {
+      result.has(page) or progress.retired.has(page)
+    }
   }
 
-  claim if are_retirable(faults) and pages_needed(faults).size <= budget {
+  claim if are_retirable(faults) and fits(faults, budget, progress) {
     every fault in faults, address: Address {
-      if fault.region.contains(address) { result.has(address.page()) }
+      if fault.region.contains(address) and progress.is_open(address.page()) {
+        result.has(address.page())
+      }
     }
   }
 
   // Even if there is one, no page is held back from a budget that can pay for them all.
   claim every page: Page {
-    if pays_for_all(budget, faults) and is_earned(faults, page) { result.has(page) }
+    if pays_for_all(remaining, faults, progress)
+        and is_earned(faults, page)
+        and progress.is_open(page) {
+      result.has(page)
+    }
   }
 
-  // No page is listed twice, and no row is left half retired.
+  // No page is listed twice, and a row's pages that are still needed are listed together.
   claim if keeps_rows_apart(faults) { result.all_distinct(page => page) }
-  claim if keeps_rows_apart(faults) { splits_no_fault(result, faults) }
+  claim if keeps_rows_apart(faults) { splits_no_fault(result, faults, progress) }
 
   // A fault or a noisy address is left out only if what remains of the budget can't pay for it.
-  claim leaves_no_room(result, faults, budget)
-  claim leaves_no_room(result, noisy_cells(faults), budget)
+  claim leaves_no_room(result, faults, remaining, progress)
+  claim leaves_no_room(result, noisy_cells(faults), remaining, progress)
 
   all = faults + noisy_cells(faults)
   prove every page: Page { is_faulty(all, page) == is_earned(faults, page) }
   prove if are_retirable(faults) { all == faults }
   prove if keeps_rows_apart(faults) { has_no_cell_in_row(all) }
-  pages_within(all, budget)
+  pages_within(all, progress.remaining(budget), progress)
 }
 
-fn pages_within(faults: [Fault], budget: Size) -> List<Page> {
+fn pages_within(faults: [Fault], budget: Size, progress: Progress) -> List<Page> {
   claim result.size <= budget
-  claim every page in result { is_faulty(faults, page) }
-  claim every page: Page {
-    if pages_needed(faults).size <= budget and is_faulty(faults, page) { result.has(page) }
+  claim every page in result { is_faulty(faults, page) and progress.is_open(page) }
+  claim if progress.left_of(pages_needed(faults).keys()).size <= budget {
+    has_pages_left(result, faults, progress)
   }
 
   claim every enough: List<Page> {
-    if enough.size <= budget and has_faulty_pages(enough, faults) {
-      has_faulty_pages(result, faults)
+    if enough.size <= budget and has_pages_left(enough, faults, progress) {
+      has_pages_left(result, faults, progress)
     }
   }
 
   claim if has_no_cell_in_row(faults) { result.all_distinct(page => page) }
-  claim if has_no_cell_in_row(faults) { splits_no_fault(result, faults) }
-  claim leaves_no_room(result, faults, budget)
+  claim if has_no_cell_in_row(faults) { splits_no_fault(result, faults, progress) }
+  claim leaves_no_room(result, faults, budget, progress)
 
-  needed = pages_needed(faults)
+  needed = progress.left_of(pages_needed(faults).keys())
   prove every enough: List<Page> {
-    if has_faulty_pages(enough, faults) { needed.size <= enough.size }
+    if has_pages_left(enough, faults, progress) { needed.size <= enough.size }
   } by {
-    pigeonhole(needed.keys(), page => page, enough)
+    pigeonhole(needed, page => page, enough)
   }
 
-  if needed.size <= budget { needed.keys() } else { most_useful_pages(faults, budget) }
+  if needed.size <= budget { needed } else { most_useful_pages(faults, budget, progress) }
 }
 
 // Returns a cell for each address of a failing column or bank that would be one by itself.
@@ -185,17 +199,17 @@ pub spec fn is_earned(faults: [Fault], page: Page) -> Bool {
   }
 }
 
-pub spec fn pays_for_all(budget: Int, faults: [Fault]) -> Bool {
+pub spec fn pays_for_all(budget: Int, faults: [Fault], progress: Progress) -> Bool {
   any pages: List<Page> {
     pages.size <= budget and every page: Page {
-      if is_earned(faults, page) { pages.has(page) }
+      if is_earned(faults, page) and progress.is_open(page) { pages.has(page) }
     }
   }
 }
 
-spec fn has_faulty_pages(pages: [Page], faults: [Fault]) -> Bool {
+spec fn has_pages_left(pages: [Page], faults: [Fault], progress: Progress) -> Bool {
   every page: Page {
-    if is_faulty(faults, page) { pages.has(page) }
+    if is_faulty(faults, page) and progress.is_open(page) { pages.has(page) }
   }
 }
 
@@ -203,13 +217,13 @@ spec fn keeps_rows_apart(faults: [Fault]) -> Bool {
   has_no_cell_in_row(faults) and has_no_wide_fault_in_row(faults)
 }
 
-spec fn retires(pages: [Page], fault: Fault) -> Bool {
-  every page in pages_of(fault.region) { pages.has(page) }
+spec fn retires(pages: [Page], fault: Fault, progress: Progress) -> Bool {
+  every page in pages_left(fault.region, progress) { pages.has(page) }
 }
 
-pub spec fn splits_no_fault(pages: [Page], faults: [Fault]) -> Bool {
-  every fault in faults, page in pages_of(fault.region) {
-    if pages.has(page) { retires(pages, fault) }
+pub spec fn splits_no_fault(pages: [Page], faults: [Fault], progress: Progress) -> Bool {
+  every fault in faults, page in pages_left(fault.region, progress) {
+    if pages.has(page) { retires(pages, fault, progress) }
   }
 }
 
@@ -217,23 +231,24 @@ spec fn has_errors(fault: Fault) -> Bool {
   any spot in fault.spots { spot.tally.reported > 0 }
 }
 
-spec fn leaves_no_room(pages: [Page], faults: [Fault], budget: Int) -> Bool {
+spec fn leaves_no_room(pages: [Page], faults: [Fault], budget: Int, progress: Progress) -> Bool {
   every fault in faults {
-    if has_errors(fault) and not retires(pages, fault) {
-      pages.size + pages_of(fault.region).size > budget
+    if has_errors(fault) and not retires(pages, fault, progress) {
+      pages.size + pages_left(fault.region, progress).size > budget
     }
   }
 }
 
-fn most_useful_pages(faults: [Fault], budget: Size) -> List<Page> {
+fn most_useful_pages(faults: [Fault], budget: Size, progress: Progress) -> List<Page> {
   claim result.size <= budget
-  claim every page in result { is_faulty(faults, page) }
+  claim every page in result { is_faulty(faults, page) and progress.is_open(page) }
   claim if has_no_cell_in_row(faults) { result.all_distinct(page => page) }
-  claim if has_no_cell_in_row(faults) { splits_no_fault(result, faults) }
-  claim leaves_no_room(result, faults, budget)
+  claim if has_no_cell_in_row(faults) { splits_no_fault(result, faults, progress) }
+  claim leaves_no_room(result, faults, budget, progress)
 
-  rows = candidates(faults, pages_per_row)
-  cells = candidates(faults, 1)
+  // A row that has one page left competes among the cells.
+  rows = candidates(faults, pages_per_row, progress)
+  cells = candidates(faults, 1, progress)
   row_count = best_row_count(rows, cells, budget)
   cell_count = min(cells.size, budget - row_count * pages_per_row)
   chosen = rows[..row_count] + cells[..cell_count]
@@ -242,10 +257,10 @@ fn most_useful_pages(faults: [Fault], budget: Size) -> List<Page> {
   prove cells[..cell_count].sum(candidate => candidate.pages.size) == cell_count
   prove if has_no_cell_in_row(faults) {
     every fault in faults, candidate in chosen {
-      are_same_or_apart(pages_of(fault.region), candidate.pages)
+      are_same_or_apart(pages_left(fault.region, progress), candidate.pages)
     }
   } by {
-    faults_never_overlap(faults)
+    faults_never_overlap(faults, progress)
   }
 
   pages_in(chosen)
@@ -289,6 +304,17 @@ fn pages_of(region: Region) -> List<Page> {
   }
 }
 
+// What it still takes to retire the region.
+fn pages_left(region: Region, progress: Progress) -> List<Page> {
+  claim every page: Page {
+    result.has(page) == (pages_of(region).has(page) and progress.is_open(page))
+  }
+
+  claim result.all_distinct(page => page) and result.size <= 2
+
+  progress.left_of(pages_of(region))
+}
+
 // Returns every page that an unlimited budget would pay for.
 pub fn earned_pages(faults: [Fault]) -> Set<Page> {
   claim every page: Page { result.has(page) == is_earned(faults, page) }
@@ -305,25 +331,25 @@ fn pages_needed(faults: [Fault]) -> Set<Page> {
 // Pages that are retired together or not at all, and how many errors their faults have had.
 data Candidate { pages: List<Page>, errors: Int }
 
-// Returns those that have `size` pages, with the most errors first. Cells that share a page make
-// one candidate.
-fn candidates(faults: [Fault], size: Size) -> List<Candidate> {
+// Returns those that have `size` pages left, with the most errors first. Cells that share a page
+// make one candidate.
+fn candidates(faults: [Fault], size: Size, progress: Progress) -> List<Candidate> {
   claim every candidate in result {
     candidate.pages.size == size
-      and any fault in faults { candidate.pages == pages_of(fault.region) }
+      and any fault in faults { candidate.pages == pages_left(fault.region, progress) }
   }
 
   claim result.all_distinct(candidate => candidate.pages)
   claim every i in 0..result.size, j in i..result.size { result[i].errors >= result[j].errors }
   claim every fault in faults {
-    if pages_of(fault.region).size == size and has_errors(fault) {
+    if pages_left(fault.region, progress).size == size and has_errors(fault) {
       any candidate in result {
-        candidate.pages == pages_of(fault.region) and candidate.errors > 0
+        candidate.pages == pages_left(fault.region, progress) and candidate.errors > 0
       }
     }
   }
 
-  by_pages = faults.group_by(fault => pages_of(fault.region))
+  by_pages = faults.group_by(fault => pages_left(fault.region, progress))
   found = by_pages.filter_map((pages, group) => {
     if pages.size == size { Candidate { pages, errors: total_errors(group) } } else { none }
   })
