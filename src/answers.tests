@@ -6,10 +6,12 @@ import ./samples
 import ./tally { Spot }
 import ./whereabouts { Place }
 
+data Module { spots: List<Spot>, outcomes: model.Outcomes }
+
 // Asks every question. `ask` returns the lines of the collector's reply.
 pub fn expect_all(arrivals: [Report], budget: Size, ask: fn(Str) -> List<Text>) {
   reports = model.counted(arrivals)
-  var modules = List<Text>(), installed = Map<Text, List<Spot>>()
+  var modules = List<Text>(), installed = Map<Text, Module>()
   named = reports.filter_map(report => copy report.event.serial())
   for serial in Set.of(samples.serials + named).keys().sorted() {
     own = model.reports_of(serial, reports)
@@ -30,15 +32,15 @@ pub fn expect_all(arrivals: [Report], budget: Size, ask: fn(Str) -> List<Text>) 
     place = model.place_of(serial, reports)
     label = "{serial} {place.map(place_text) else "removed"}"
     modules.push("{label} errors={model.errors_in(own)}")
-    if place is not none { installed[label] = spots }
+    if place is not none { installed[label] = Module { spots, outcomes } }
   }
 
   expect body(ask("MODULES")) == modules
-  expect body(ask("TRIPS {budget}")) == installed.filter_map((label, spots) => {
-    model.trip_reason(spots, budget).map(reason => "{label} reason={reason}")
+  lists = expect_pages(body(ask("PAGES {budget}")), installed, budget)
+  expect body(ask("TRIPS {budget}")) == installed.filter_map((label, module) => {
+    model.trip_reason(module.spots, budget, module.outcomes, lists[label])
+      .map(reason => "{label} reason={reason}")
   })
-
-  expect_pages(body(ask("PAGES {budget}")), installed, budget)
 }
 
 fn body(reply: [Text]) -> List<Text> {
@@ -100,11 +102,13 @@ fn expect_faults(lines: [Text], spots: [Spot]) {
 }
 
 // Several lists can be equally good, so this accepts any whole faults that do as well as the best.
-fn expect_pages(lines: [Text], installed: Map<Text, List<Spot>>, budget: Size) {
-  var next = 0
-  for label, spots in installed {
-    repairs = model.repairs(spots)
-    best = model.best_cover(repairs, budget)
+// It returns the pages that were listed for each module.
+fn expect_pages(lines: [Text], installed: Map<Text, Module>, budget: Size) -> Map<Text, List<Int>> {
+  var next = 0, lists = Map<Text, List<Int>>()
+  for label, module in installed {
+    lists[label] = []
+    repairs = model.repairs_left(module.spots, module.outcomes)
+    best = model.best_cover(repairs, model.budget_left(budget, module.outcomes))
     if best == (0, 0) { continue }
 
     line = lines[next]
@@ -114,7 +118,9 @@ fn expect_pages(lines: [Text], installed: Map<Text, List<Spot>>, budget: Size) {
     pages = chosen.flat_map(repair => repair.key).sorted()
     expect line == "{label} pages={pages.map(page => "{page}").join(",")}"
     expect (chosen.sum(repair => repair.value), pages.size) == best
+    lists[label] = pages
   }
 
   expect lines.size == next
+  lists
 }

@@ -187,7 +187,8 @@ test "a repeat is acknowledged even if the collector's clock has since been set 
 
 test "with several senders at once and a power failure, every answer is the model's" (seed: u64) {
   var rng = random.new(seed)
-  sent = samples.traffic(edit rng, 30)
+  errors = samples.traffic(edit rng, 30)
+  sent = samples.with_attempts(edit rng, errors, 10)
   arrivals = samples.as_delivered(edit rng, sent)
   budget = rng.below(4)
   with_server(() => {
@@ -270,7 +271,8 @@ test "a report of any verb is believed from the first second of 2020" {
 
 test "what can't be trusted is refused, changes no answer and leaves its id free" (seed: u64) {
   var rng = random.new(seed)
-  sound = samples.traffic(edit rng, 15)
+  errors = samples.traffic(edit rng, 15)
+  sound = samples.with_attempts(edit rng, errors, 5)
   arrivals =
     samples.as_delivered(edit rng, sound + sound.map(each => samples.garbled(edit rng, each)))
   with_server(() => {

@@ -178,6 +178,21 @@ pub fn outcomes(serial: Serial, reports: [Report]) -> Outcomes {
   found
 }
 
+// A repair costs only its pages that are neither retired nor stuck, and is worth all of its errors.
+pub fn repairs_left(spots: [Spot], done: Outcomes) -> Map<List<Int>, Int> {
+  var left = Map<List<Int>, Int>()
+  for pages, errors in repairs(spots) {
+    needed = pages.filter(page => not done.has(page))
+    if not needed.is_empty() { left[needed] = errors }
+  }
+
+  left
+}
+
+pub fn budget_left(budget: Size, done: Outcomes) -> Size {
+  Size.of(budget - done.count((_, (outcome, _)) => outcome is :retired)) else 0
+}
+
 // Returns the most errors that the budget can cover, and the fewest pages that do so.
 pub fn best_cover(choices: Map<List<Int>, Int>, budget: Size) -> (Int, Int) {
   var most = List.filled(budget + 1, 0)
@@ -191,9 +206,14 @@ pub fn best_cover(choices: Map<List<Int>, Int>, budget: Size) -> (Int, Int) {
 }
 
 // This is for a module that isn't full.
-pub fn trip_reason(spots: [Spot], budget: Size) -> Text? {
+pub fn trip_reason(spots: [Spot], budget: Size, done: Outcomes, listed: [Int]) -> Text? {
   found = regions(spots).values()
   if found.any(region => region is :bank(_)) { return "bank" }
   if found.any(region => region is :column(_, _)) { return "column" }
-  if Set.of(found.flat_map(pages_of)).size > budget { "budget" } else { none }
+
+  faulty = faulty_pages(spots)
+  if faulty.any(page => done.get(page) is some((:stuck, _))) { return "stuck" }
+  is_passed_over =
+    faulty.any(page => done.get(page) is not some((:retired, _)) and not listed.has(page))
+  if faulty.size > budget or is_passed_over { "budget" } else { none }
 }

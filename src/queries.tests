@@ -107,11 +107,12 @@ test "years of strays don't hide a bank that then dies within an hour" {
 }
 
 // Returns the reports in their order of arrival, and the state after them.
-fn drawn_site(seed: u64, count: Size) -> (List<report.Report>, State) {
+fn drawn_site(seed: u64, count: Size, attempts: Size = 0) -> (List<report.Report>, State) {
   var rng = random.new(seed), state = State.new()
 
   // The second batch reuses ids of the first, for different reports.
-  sent = samples.traffic(edit rng, count) + samples.traffic(edit rng, count / 8)
+  first = samples.traffic(edit rng, count)
+  sent = samples.with_attempts(edit rng, first, attempts) + samples.traffic(edit rng, count / 8)
   arrivals = samples.as_delivered(edit rng, sent)
   for arrival in arrivals { state.record(report.parse(samples.report_text(arrival))) }
   (arrivals, state)
@@ -377,4 +378,59 @@ test "a retired page's errors count as ever, and its column still justifies a tr
     "column bank=0 column=7 addresses=4 reported=5 suppressed=1000",
     "strays addresses=0 reported=0 suppressed=0",
   ]
+}
+
+test "with retired and stuck pages too, every answer is the model's" (
+  seed: u64,
+  count: u8,
+  attempts: u8,
+  budget: u8,
+) {
+  (arrivals, state) = drawn_site(seed, count, attempts % 64)
+  answers.expect_all(arrivals, budget % 32, line => ask(state, line))
+}
+
+test "the drawn sites reach every kind of repair and of trip" {
+  var lines = List<Text>()
+  for seed in 0..48 {
+    (arrivals, state) = drawn_site(u64(seed), 30 + 4 * seed, attempts: 30)
+    answers.expect_all(arrivals, seed % 12, line => {
+      reply = ask(state, line)
+      lines.extend(reply)
+      reply
+    })
+  }
+
+  for outcome in ["retired ", "stuck "] {
+    for part in ["faulty=yes", "faulty=no"] {
+      expect lines.any(line => line.starts_with(outcome) and line.contains(part))
+    }
+  }
+
+  for part in ["pages=", "reason=column", "reason=stuck", "reason=budget"] {
+    expect lines.any(line => line.contains(part))
+  }
+}
+
+// Each week's errors are louder than the last, so they'd displace the pages that were listed
+// before.
+test "a machine that follows every list tries no page twice, and stays within the budget" (
+  seed: u64,
+) {
+  var rng = random.new(seed), state = State.new()
+  var tried = Set<Int>(), retired = 0
+  for week in 0..52 {
+    address = "0 {rng.below(16)} {rng.below(1024)}"
+    state.hear(["ERROR m b {100 * week} T+{604_800 * week} 0 S {address} {rng.below(2) * week}"])
+    for at, page in pages_of_s(state, 8).split(',').filter_map(number => number.to_int()) {
+      expect not tried.has(page)
+      tried.add(page)
+
+      verb = if rng.below(5) == 0 { "STUCK" } else { "RETIRED" }
+      if verb == "RETIRED" { retired += 1 }
+      state.hear(["{verb} m b {100 * week + 1 + at} T+{604_800 * week} 0 S {page}"])
+    }
+  }
+
+  expect 1 <= retired <= 8
 }

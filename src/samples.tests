@@ -79,6 +79,40 @@ pub fn traffic(edit rng: random.Rng, count: Size) -> List<Report> {
   reports
 }
 
+// Adds reports of retired and stuck pages, most of which are in rows that have had errors. Most
+// come from where their module was last seen, and the others from some earlier slot or boot.
+pub fn with_attempts(
+  edit rng: random.Rng,
+  take reports: List<Report>,
+  count: Size,
+) -> List<Report> {
+  for _ in 0..count {
+    cause = rng.choice(reports) else break
+    (serial, near) = match cause.event {
+      :error(serial, error) => (serial, error.address.page())
+      :attempt(serial, page, _) => (serial, page)
+      :holds(serial) => (serial, rng.below(8_388_608))
+      :empty => continue
+    }
+
+    last_seen = reports
+      .filter(report => report.event.serial() == serial)
+      .max_by(report => (report.time, report.id))
+    source = if rng.below(4) > 0 and last_seen is some(last) { last } else { cause }
+    (machine, boot) = (source.id.machine, source.id.boot)
+    sequence = reports.count(report => report.id.machine == machine and report.id.boot == boot)
+    page = if rng.below(4) == 0 { near ^ 1 } else { near }
+    reports.push(Report {
+      id: ReportId { machine, boot, sequence },
+      time: source.time + 1s * (rng.below(3) - 1),
+      slot: source.slot,
+      event: :attempt(serial, page, if rng.below(4) == 0 { :stuck } else { :retired }),
+    })
+  }
+
+  reports
+}
+
 // Returns the report as a machine with a wrong clock or an unlabeled module might have made it.
 pub fn garbled(edit rng: random.Rng, report: Report) -> Report {
   seconds = match rng.below(6) {
