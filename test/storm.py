@@ -1,5 +1,5 @@
 #!/usr/bin/env python3
-"""Storms the built collector until a module is full, kills it, and checks what it remembers."""
+"""Storms the built collector up to its limits, kills it, and checks what it remembers."""
 import hmac
 import itertools
 import os
@@ -11,6 +11,7 @@ KEY = "the-key-of-the-machines"
 TOKEN = "the-token-of-a-technician"
 ADDRESS = ("127.0.0.1", int(os.environ["PORT"]))
 MAX_ADDRESSES = 100_000
+MAX_PAGES = 100_000
 WINDOW = 128
 REPORTED_AT = 1_700_000_000
 
@@ -26,9 +27,9 @@ def start():
     return server
 
 
-def tell(bodies, boot, kind="ERROR", seconds=REPORTED_AT):
+def tell(bodies, boot, kind="ERROR", seconds=REPORTED_AT, first=0):
     """Sends each report until it's acknowledged or refused, and returns the replies in order."""
-    unsent, waiting, replies = enumerate(bodies), {}, {}
+    unsent, waiting, replies = enumerate(bodies, first), {}, {}
     deadline = time.monotonic() + 300
     with socket.socket(type=socket.SOCK_DGRAM) as udp:
         udp.connect(ADDRESS)
@@ -47,7 +48,7 @@ def tell(bodies, boot, kind="ERROR", seconds=REPORTED_AT):
                 continue
             if verb != "RETRY" and waiting.pop(int(number), None):
                 replies[int(number)] = " ".join([verb, *reason])
-    return [replies[sequence] for sequence in range(len(bodies))]
+    return [replies[sequence] for sequence in sorted(replies)]
 
 
 def ask(question):
@@ -103,6 +104,40 @@ def check_noisy_bank():
         assert ask(f"TRIPS {budget}") == [f"{loud} reason=bank"]
 
 
+def reach_page_limit():
+    pages = [f"3 S {page}" for page in range(MAX_PAGES)]
+    assert tell(pages, "b", "RETIRED") == ["OK"] * MAX_PAGES
+
+
+def check_page_limit():
+    assert tell(["3 S 100000"], "b", "RETIRED", first=MAX_PAGES) == ["REFUSED limit"]
+    assert tell(["3 S 100000"], "b", "RETIRED", seconds=30, first=MAX_PAGES) == ["REFUSED past"]
+    assert tell(["3 S 7"], "b", "STUCK", first=MAX_PAGES) == ["OK"], "a known page is still taken"
+    assert ask("REPAIRS S") == [
+        f"{'stuck' if page == 7 else 'retired'} page={page} faulty=no time=2023-11-14T22:13:20.000Z"
+        for page in range(MAX_PAGES)
+    ]
+
+    assert tell(["3 S 100000"], "c", "RETIRED", seconds=REPORTED_AT + 100, first=1) == ["OK"]
+    assert ask("REPAIRS S") == ["retired page=100000 faulty=no time=2023-11-14T22:15:00.000Z"]
+
+
+def check_half_retired_rows():
+    # The full module comes back, with one page of each row retired, and as many sound pages.
+    halves, sound = range(0, 100_000, 2), range(100_000, 150_000)
+    pages = [f"7 DEAD {page}" for page in [*halves, *sound]]
+    assert tell(pages, "seventh", "RETIRED", seconds=REPORTED_AT + 3000) == ["OK"] * MAX_PAGES
+
+    dead = "DEAD machine=dish slot=7"
+    faulty = [line.split()[2] for line in ask("REPAIRS DEAD")]
+    assert faulty == ["faulty=yes"] * len(halves) + ["faulty=no"] * len(sound)
+    assert not ask("PAGES 100000")[0].startswith(dead)
+    assert len(ask("PAGES 149999")[0].split(",")) == 49_999
+    assert ask("PAGES 150000")[0] == f"{dead} pages=" + ",".join(str(page + 1) for page in halves)
+    assert ask("TRIPS 149999")[0] == f"{dead} reason=budget"
+    assert ask("TRIPS 150000")[0] == f"{dead} reason=full"
+
+
 def main():
     server = start()
     try:
@@ -114,6 +149,13 @@ def main():
         check_full_module()
         move_and_remove_full_module()
         check_noisy_bank()
+        reach_page_limit()
+        server.kill()
+        server.wait()
+
+        server = start()
+        check_page_limit()
+        check_half_retired_rows()
         server.terminate()
         assert server.wait(20) == 0
     finally:
