@@ -68,6 +68,16 @@ pub fn Attempts.note(edit self, report: Report) {
   @deciding.put(key, Attempt { outcome, sequence: report.id.sequence, time: report.time })
 }
 
+// Whether any page of the module has ever been reported.
+pub fn Attempts.mentions(self, serial: Serial) -> Bool {
+  claim every place: Place, boot: Name, page: Page {
+    if @deciding.row((serial, place, boot, page)) is not none { result }
+  }
+
+  for _ in @deciding.all().under(serial) { return true }
+  false
+}
+
 // Returns what one slot has reported of a module in one boot, in order of page.
 pub fn Attempts.made_in(self, serial: Serial, place: Place, boot: Name) -> List<(Page, Attempt)> {
   claim every page: Page, attempt: Attempt {
