@@ -3,7 +3,7 @@ import ./attempts { Attempt }
 import ./faults { Fault, diagnose }
 import ./layout { Address, Page }
 import ./repair { Progress, TripReason, pages_to_retire, trip_reason }
-import ./report { Serial }
+import ./report { Outcome, Serial }
 import ./state { State }
 import ./whereabouts { Place }
 
@@ -137,13 +137,19 @@ fn progress_of(state: State, serial: Serial) -> Progress {
       and result.stuck.has(page) == (state.attempt_at(serial, page)?.outcome == :stuck)
   }
 
-  var progress = Progress {}
-  for (page, attempt) in state.attempts_on(serial) {
-    match attempt.outcome {
-      :retired => progress.retired.add(page)
-      :stuck => progress.stuck.add(page)
-    }
+  attempts = state.attempts_on(serial)
+  Progress { retired: pages_with(:retired, attempts), stuck: pages_with(:stuck, attempts) }
+}
+
+fn pages_with(outcome: Outcome, attempts: [(Page, Attempt)]) -> Set<Page> {
+  claim every page: Page {
+    result.has(page)
+      == any (tried, attempt) in attempts { tried == page and attempt.outcome == outcome }
   }
 
-  progress
+  Set.of(attempts.filter_map(((page, attempt)) => if attempt.outcome == outcome {
+    page
+  } else {
+    none
+  }))
 }

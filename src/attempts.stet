@@ -84,5 +84,20 @@ pub fn Attempts.made_in(self, serial: Serial, place: Place, boot: Name) -> List<
     result.has((page, attempt)) == (@deciding.row((serial, place, boot, page)) == attempt)
   }
 
-  @deciding.all().under((serial, place, boot)).map(row => (row.key().3, row.value()))
+  var made = List<(Page, Attempt)>()
+  for row in @deciding.all().under((serial, place, boot)) {
+    invariant every (page, attempt) in made {
+      @deciding.row((serial, place, boot, page)) == attempt
+    }
+
+    invariant every page: Page {
+      if @deciding.row((serial, place, boot, page)) is some(attempt) {
+        made.has((page, attempt)) or _rest.rows_left().get((serial, place, boot, page)) is not none
+      }
+    }
+
+    made.push((row.key().3, row.value()))
+  }
+
+  made
 }

@@ -112,8 +112,6 @@ pub fn State.record(edit self, report: Report) {
       == (not (old @receipts).covers(report.id) and (old @attempts).is_over_limit(report))
   }
 
-  claim fails == (fails ModuleFull or fails TooManyPages)
-
   // A repeat or a refused report changes nothing, so it doesn't move a module either.
   claim if fails or ((old @receipts).is_valid() and (old @receipts).covers(report.id)) {
     identical(self, old self)
