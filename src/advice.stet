@@ -17,6 +17,13 @@ pub fn retirements(state: State, budget: Size) -> List<Retirement> {
       and retirement.pages == pages_for(state, retirement.serial, budget)
   }
 
+  claim every serial: Serial, page: Page {
+    if state.whereabouts.place_of(serial) is not none
+        and pages_for(state, serial, budget).has(page) {
+      lists(result, serial, page)
+    }
+  }
+
   // Unless an installed module justifies a trip, each error of each fault is in a listed page, or
   // in one that's retired where the module is now.
   claim every serial: Serial {
@@ -25,6 +32,15 @@ pub fn retirements(state: State, budget: Size) -> List<Retirement> {
       every fault in faults_of(state, serial), spot in fault.spots {
         lists(result, serial, spot.address.page()) or is_retired(state, serial, spot.address.page())
       }
+    }
+  }
+
+  // So is each of its faulty pages, even the page of a failing row that has had no errors yet.
+  claim every serial: Serial, page: Page {
+    if state.whereabouts.place_of(serial) is not none
+        and reason_for_trip(state, serial, budget) is none
+        and repair.is_earned(faults_of(state, serial), page) {
+      lists(result, serial, page) or is_retired(state, serial, page)
     }
   }
 
@@ -38,13 +54,6 @@ pub fn retirements(state: State, budget: Size) -> List<Retirement> {
         )
         and state.errors_at((serial, address)) >= 2 {
       lists(result, serial, address.page()) or state.attempt_at(serial, address.page()) is not none
-    }
-  }
-
-  claim every serial: Serial {
-    if state.whereabouts.place_of(serial) is not none
-        and pages_for(state, serial, budget).size > 0 {
-      any retirement in result { retirement.serial == serial }
     }
   }
 
@@ -71,6 +80,7 @@ pub fn retirements(state: State, budget: Size) -> List<Retirement> {
 }
 
 spec fn lists(all: [Retirement], serial: Serial, page: Page) -> Bool {
+  opaque
   any retirement in all { retirement.serial == serial and retirement.pages.has(page) }
 }
 
@@ -79,7 +89,33 @@ spec fn is_retired(state: State, serial: Serial, page: Page) -> Bool {
 }
 
 fn pages_for(state: State, serial: Serial, budget: Size) -> List<Page> {
-  claim result == pages_to_retire(faults_of(state, serial), budget, progress_of(state, serial))
+  spec faults = faults_of(state, serial)
+  spec progress = progress_of(state, serial)
+  claim result == pages_to_retire(faults, budget, progress)
+
+  // These give the claims on `retirements` for one module.
+  claim every page in result { state.attempt_at(serial, page) is none }
+  claim if reason_for_trip(state, serial, budget) is none {
+    every page: Page {
+      if repair.is_earned(faults, page) { result.has(page) or is_retired(state, serial, page) }
+    }
+  }
+
+  claim if reason_for_trip(state, serial, budget) is none {
+    every fault in faults, spot in fault.spots {
+      result.has(spot.address.page()) or is_retired(state, serial, spot.address.page())
+    }
+  }
+
+  claim every address: Address {
+    if repair.pays_for_all(progress.remaining(budget), faults, progress)
+        and state.errors_at((serial, address)) >= 2 {
+      result.has(address.page()) or state.attempt_at(serial, address.page()) is not none
+    }
+  }
+
+  claim result.is_empty() or result.size + progress.retired.size <= budget
+  claim result.all_distinct(page => page) and repair.splits_no_fault(result, faults, progress)
 
   pages_to_retire(faults_of(state, serial), budget, progress_of(state, serial))
 }

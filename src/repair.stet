@@ -104,6 +104,14 @@ pub fn pages_to_retire(
     }
   }
 
+  // And a trip for the budget has too many faulty pages, or one that's neither listed nor retired.
+  claim if trip_reason(faults, budget, false, progress) == :budget
+      and pages_needed(faults).size <= budget {
+    any page: Page {
+      is_faulty(faults, page) and not result.has(page) and not progress.retired.has(page)
+    }
+  }
+
   claim if are_retirable(faults) and fits(faults, budget, progress) {
     every fault in faults, address: Address {
       if fault.region.contains(address) and progress.is_open(address.page()) {
@@ -139,9 +147,8 @@ pub fn pages_to_retire(
 fn pages_within(faults: [Fault], budget: Size, progress: Progress) -> List<Page> {
   claim result.size <= budget
   claim every page in result { is_faulty(faults, page) and progress.is_open(page) }
-  claim if progress.left_of(pages_needed(faults).keys()).size <= budget {
-    has_pages_left(result, faults, progress)
-  }
+  claim has_pages_left(result, faults, progress)
+    == (progress.left_of(pages_needed(faults).keys()).size <= budget)
 
   claim every enough: List<Page> {
     if enough.size <= budget and has_pages_left(enough, faults, progress) {
