@@ -1,6 +1,6 @@
 # Patterns in Memory Errors
 
-A collector of corrected memory errors. Machines report errors over UDP. The collector saves them, tells stray flips from failing cells, rows, columns and banks, and answers technicians over TCP: which pages to retire, and which modules justify a trip to the site.
+A collector of corrected memory errors. Machines report errors over UDP, and the pages that they've retired. The collector saves them, tells stray flips from failing cells, rows, columns and banks, and answers technicians over TCP: which pages to retire, and which modules justify a trip to the site.
 
 ## Try it
 `stet build` writes the program to tmp/main. Then, in bash:
@@ -35,7 +35,9 @@ The module has moved from east to west, and its errors there complete a failing 
 
 REPORT_KEY is shared by the machines, and needs 16 bytes or more. TOKENS has a `name:token` for each technician, with commas between them. Each token needs 16 bytes or more too. With a shorter key or token, the collector exits with code 2 before it listens. Make tokens random, since guesses from a private address aren't limited. The data goes in the folder that DATA names, or else in data/. Nothing is encrypted, so keep both ports on a private network.
 
-Each address with errors takes about 50 bytes of memory, and a question about a full module takes up to some 90 MB while it runs. Each gap that a lost or refused report leaves in a boot's numbers takes about 22 bytes, and nothing is ever freed. A question that runs out of memory loses its connection, and PAGES and TRIPS read every installed module, so leave room for a full one.
+Each address with errors takes about 50 bytes of memory, and each retired or stuck page about 30 for every boot that reports it. A question about a full module takes up to some 90 MB while it runs. Each gap that a lost or refused report leaves in a boot's numbers takes about 22 bytes, and nothing is ever freed. A question that runs out of memory loses its connection, and PAGES and TRIPS read every installed module, so leave room for a full one.
+
+Data from before RETIRED and STUCK still opens, but those earlier builds refuse this one's data. Copy the folder before you upgrade, in case you need to go back.
 
 ## The layout
 A module has 32 banks of 131,072 rows of 1,024 columns, all counted from 0. A row fills two pages of 4 KiB. Within its module, an address is in page `(row * 32 + bank) * 2 + column / 512`.
@@ -44,6 +46,8 @@ A module has 32 banks of 131,072 rows of 1,024 columns, all counted from 0. A ro
 A datagram has at most 512 bytes: the HMAC-SHA-256 of its text under REPORT_KEY, in hex, then a space and one of these texts.
 
     ERROR machine boot sequence time slot serial bank row column suppressed
+    RETIRED machine boot sequence time slot serial page
+    STUCK machine boot sequence time slot serial page
     HOLDS machine boot sequence time slot serial
     EMPTY machine boot sequence time slot
 
@@ -54,6 +58,8 @@ A datagram has at most 512 bytes: the HMAC-SHA-256 of its text under REPORT_KEY,
 - A serial that's all zeros, or all letters F in either case, is a placeholder and is refused. The machine must then send a unique label for that module instead. Modules that share any other serial are pooled as one.
 - `suppressed` is how many of the module's errors went unreported since its last report, up to 4,294,967,295.
 - A machine sends HOLDS or EMPTY for each slot when it starts. That's how the collector learns that a quiet module has moved, or that a bad one is gone.
+- RETIRED says that the machine has taken a page out of use, and STUCK that it tried and couldn't. `page` is from 0 to 8,388,607, and needn't have had errors. Both count as a HOLDS for MODULES and HISTORY.
+- A machine has to report its retired and stuck pages again whenever its reporter starts, since those of an earlier `boot` no longer count.
 
 The reply is signed in the same way. `OK id` means that the report is on disk. After `RETRY id` or silence, send it again, since a repeat is counted once. A datagram without a good signature, verb and id gets no reply.
 
@@ -65,8 +71,9 @@ The reply is signed in the same way. `OK id` means that the report is on disk. A
 | `OK id` | has an id that's already been counted |
 | `REFUSED id past` | is dated before 2020 |
 | `REFUSED id future` | is dated over five minutes after the collector's clock |
-| `REFUSED id serial` | is an ERROR or a HOLDS whose serial is a placeholder |
+| `REFUSED id serial` | has a serial that's a placeholder |
 | `REFUSED id full` | is an ERROR in a module that has had errors at 100,000 addresses |
+| `REFUSED id limit` | is a RETIRED or a STUCK of a further page, when that slot has reported 100,000 of the module's pages in that boot |
 
 ## Faults
 An address with errors is worth one point, however often it repeats. It's worth two if it was seen in a storm (`suppressed` wasn't 0), since its neighbors' reports may have been suppressed. Each kind below takes its errors from those that the kinds above it left.
@@ -81,16 +88,28 @@ An address with errors is worth one point, however often it repeats. It's worth 
 
 An address with 2 errors or more, including suppressed ones, is *noisy*. In a failing column or bank, a noisy address has its page listed just as a cell would, and competes for a tight budget by its own errors. An address there with one error earns no page.
 
+## Retired and stuck pages
+A reboot or a move puts pages back into use. So a RETIRED or a STUCK holds only while its module is installed, and the latest report about that module has the same machine, boot and slot. Among those that hold for a page, the greatest sequence number decides whether it's *retired* or *stuck*, whatever their times and order of arrival. Any other page is neither.
+
+A page is *faulty* if it belongs to a failing cell or row, or to a noisy address in a failing column or bank. Errors in retired and stuck pages count as any others do, so those pages can be faulty too.
+
+- A retired or stuck page is never listed.
+- Every retired page, faulty or not, uses one page of its module's budget. A stuck page uses none. Only what remains can be spent, which may be nothing.
+- A row with one page retired or stuck costs only its other page, and is worth all of its errors.
+
+**For a machine that sends these reports, a list from PAGES doesn't replace the earlier ones.** It has only what's left to do, so keep the pages that are already retired out of use. Have the machine report on one list before you ask for the next, since a page uses no budget until it's reported.
+
 ## Questions
 Send one to a line, beginning with `LOGIN token`. An answer is `OK n` and then n lines. Or it's `ERR unknown-module` or `ERR busy`, or else `ERR denied` or `ERR malformed`, which close the connection.
 
 | Question | A line for each |
 |-|-|
-| `PAGES budget` | installed module with pages to retire, and those pages. `budget` is the most for each module. If they don't all fit, it picks the whole rows, cells and noisy addresses that cover the most errors |
-| `TRIPS budget` | installed module to replace, because of a `bank`, a `column`, more faulty pages than the `budget`, or being `full` |
+| `PAGES budget` | installed module with pages left to retire, and those pages. `budget` is the most for each module, including those already retired. If they don't all fit, it picks the whole rows, cells and noisy addresses that cover the most errors |
+| `TRIPS budget` | installed module to replace, with the first reason that's true: a failing `bank`, a failing `column`, a faulty page that's `stuck`, the `budget`, or being `full`. `budget` means that it has more faulty pages than that, retired or not, or one that's neither retired nor listed |
 | `MODULES` | module, with its place or `removed`, and its count of errors |
 | `FAULTS serial` | fault, and a last line for the strays |
 | `ERRORS serial` | address with errors, and the kind that it belongs to |
+| `REPAIRS serial` | retired or stuck page, in order, with the time of the report that decided, as in `retired page=64 faulty=yes time=2023-11-14T22:13:20.000Z`. A removed module has none |
 | `HISTORY serial` | place that the module has been, oldest first |
 
 ## What's proved, and what's tested
@@ -99,7 +118,7 @@ The proofs go from a parsed report to the saved data, and from there to the list
 Proved about counting:
 - A new report that's accepted adds its errors under its module's serial, whichever machine sent it, and changes nothing about any other address.
 - Its id is recognized from then on, and no other id is taken for it. No change to the saved data forgets an id.
-- Recording refuses a report exactly when it's a new error in a full module. That refusal changes nothing, and nor does a repeat.
+- Recording refuses a report exactly when it's a new error in a full module, or a new report of a page beyond the limit. Those refusals change nothing, and nor does a repeat.
 - No change lowers an address's count, and each puts as many errors into histories as it counts at addresses. These two are also checked at every save.
 - A reply says `OK` only after that very report was recorded or found to be a repeat, and the store has said that a change is on disk. That the recording is part of that change is only tested.
 - A reply never says `REFUSED` after a change has succeeded for that report.
@@ -109,6 +128,11 @@ Proved about counting:
 Proved about where modules are:
 - Whatever order the recorded reports arrived in, a module is in a slot exactly when one of them puts it there, and no later one is about that module or that slot.
 - A report extends its module's stay in that slot and boot, and no other stay. Joining stays into a history is only tested.
+
+Proved about retired and stuck pages:
+- Whatever order the recorded reports arrived in, the one with the greatest number is kept for each page of a module, from each slot and boot.
+- PAGES, TRIPS and REPAIRS go by just those from the slot and the boot of the latest report about an installed module.
+- REPAIRS has every retired or stuck page and no other, and says rightly whether each is faulty. That it has each once, in order, is only tested.
 
 Proved about faults:
 - A module's errors are all read back, each once, and each ends up in exactly one fault or in the strays.
@@ -121,11 +145,12 @@ Proved about faults:
 
 Proved about repairs:
 - Pages and trips are only for installed modules, and name the slot that each is in.
-- A module's pages never exceed the budget, and each belongs to a failing cell or row, or to a noisy address in a failing column or bank. None is listed twice, and no row is half retired.
-- When the budget can pay for all of an installed module's pages, every noisy address is in a listed page, whatever fault it belongs to.
-- A cell, a row, or a noisy address in a column or a bank is left out only if the rest of the budget can't pay for it. That a tight budget covers the most errors is only tested, against every subset.
-- An installed module justifies a trip exactly when it has a failing bank, a failing column, more faulty pages than the budget, or is full. The reason is the first of those that's true. Without a trip, all of its faulty pages are listed.
+- Each listed page is faulty, and is neither retired nor stuck. A list never takes its module's retired pages past the budget. No page is listed twice, and a row's pages that are still needed are listed together or not at all.
+- When the remaining budget can pay for all the pages that an installed module still needs, every noisy address is in a listed, retired or stuck page, whatever fault it belongs to.
+- A cell, a row, or a noisy address in a column or a bank is left out only if the rest of the budget can't pay for the pages that it still needs. That a tight budget covers the most errors is only tested, against the slow model and, where no page is retired or stuck, against every subset.
+- An installed module justifies a trip exactly when it has a failing bank, a failing column, a stuck faulty page, more faulty pages than the budget or one that's neither retired nor listed, or is full. The reason is the first of those that's true. Without a trip, each of its faulty pages is listed, or is retired where the module is now.
+- A module that has no fault and isn't full never justifies a trip, whatever pages are retired or stuck.
 
 Proved about access: a datagram is read as a report only after its signature has been accepted, and a question is answered only after a token has been accepted on that connection. That wrong ones aren't accepted is only tested, and so is that a short token stops the collector from starting.
 
-Also only tested: parsing and printing, the limits on connections, and that acknowledged reports survive crashes and power failures. The lines of all six answers are compared with a slow model (src/model.tests), after drawn reports for several modules and machines have been repeated, lost and shuffled. One such test runs the whole server, with many senders at once and power failures. test/storm.py fills one module with failing rows, and another with a noisy bank, in the built program.
+Also only tested: parsing and printing, the limits on connections, and that acknowledged reports survive crashes and power failures. The lines of all seven answers are compared with a slow model (src/model.tests), after drawn reports for several modules and machines have been repeated, lost and shuffled. One such test runs the whole server, with many senders at once and power failures. test/storm.py fills one module with failing rows, and another with a noisy bank, in the built program. It also reports 100,000 pages each of two modules.
