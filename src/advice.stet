@@ -153,7 +153,7 @@ pub fn repairs(state: State, serial: Serial) -> List<Repair> {
 
   faulty = repair.earned_pages(faults_of(state, serial))
   state.attempts_on(serial)
-    .map(((page, attempt)) => { Repair { page, attempt, is_faulty: faulty.has(page) } })
+    .map(((page, attempt)) => Repair { page, attempt, is_faulty: faulty.has(page) })
 }
 
 fn faults_of(state: State, serial: Serial) -> List<Fault> {

@@ -322,7 +322,7 @@ fn pages_left(region: Region, progress: Progress) -> List<Page> {
   progress.left_of(pages_of(region))
 }
 
-// Returns every page that an unlimited budget would pay for.
+// Returns the pages that README.md calls faulty, whether or not they're retired or stuck.
 pub fn earned_pages(faults: [Fault]) -> Set<Page> {
   claim every page: Page { result.has(page) == is_earned(faults, page) }
 
