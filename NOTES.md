@@ -1,7 +1,7 @@
 # Notes
 
 ## Open questions
-- Should a page still count as retired after its module has left a slot and come back within one boot? The ticket says that a move puts pages back into use, but its exact rule looks only at the latest report's machine, boot and slot. The exact rule is followed, so the earlier reports hold again, and such a page isn't listed.
+- Should a row fail if its only address was seen in a storm, and its neighbor has 3 points? That address is worth the 2 points that the ticket on spreading faults asks for, but SPEC.md says that errors at one address never count as a failing row. That's rule 1, and it's kept. So such an address stays a cell, or part of a column or a bank, and only its own page is faulty.
 
 ## Rules that must always hold
 1. Errors that are all at one address never count as a failing row, however often they repeat.
@@ -13,14 +13,17 @@
 7. No fault in an installed module is passed over: unless the module justifies a trip, each of its faulty pages is listed, or is retired where the module is now.
 8. When the remaining budget can pay for all the pages still needed, every address of an installed module that has had repeated errors is in a listed, retired or stuck page, whatever fault it belongs to.
 9. A refused report changes no answer.
+10. A row with 3 points or more is failing, with all of its errors, whatever its neighbors have.
+11. A row with fewer than 3 points never fails unless a neighbor has 3 or more.
 
 ## Other rules
 - The budget is for each module. PAGES gives what's left to do, so a list replaces the earlier ones only for a machine that sends neither RETIRED nor STUCK.
-- RETIRED and STUCK reports are kept while they don't hold. They hold, or hold again, whenever the latest report about the installed module has their machine, boot and slot.
+- RETIRED and STUCK reports are kept while they don't hold. They hold, or hold again, whenever the latest report about the installed module has their machine, boot and slot. That's so even if the module left the slot and came back within that boot.
 - The limit of 100,000 pages counts retired and stuck pages together, each page once, whether or not their reports hold.
 - The thresholds in README.md stand, and no fault expires.
 - Faults are worked out afresh for each question, so strays and cells can later become part of a row, a column or a bank.
 - Suppressed errors go to the address that reports them. So two addresses in a storm make a row, even a stuck cell and one stray.
+- A row with two addresses fails on 2 points if a neighbor has 3 or more, whenever their errors came. Neighbors are in the same bank of the same module, and their numbers differ by one. A row with only 2 points doesn't help its own neighbors.
 - A row's errors are no evidence for a column or a bank, even if that calls off a trip. Otherwise a few retirable rows would cost one.
 - A bank's 7 days can begin at any address. Those that first appear in the same second are taken in order of row, and then column.
 - A noisy address within a failing bank or column belongs to that fault in FAULTS and ERRORS. Retiring its page never calls off the trip.
