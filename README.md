@@ -52,14 +52,14 @@ A datagram has at most 512 bytes: the HMAC-SHA-256 of its text under REPORT_KEY,
     EMPTY machine boot sequence time slot
 
 - `machine`, `boot` and `serial` have 1 to 64 letters, digits, `-`, `_` or `.`. `time` is in Unix seconds, and `slot` is from 0 to 255.
-- `machine boot sequence` is the report's id. A machine picks a new `boot` whenever its reporter starts, and numbers its reports consecutively from there.
+- `machine boot sequence` is the report's id. A machine picks a new `boot` whenever its reporter starts, and whenever a module is put in while its reporter is running. It numbers its reports consecutively from there.
 - A machine has to set its clock before it reports, since the reports' times decide where modules are. A report dated before 1577836800, the start of 2020, is refused as `past`, and the machine should then set its clock and report afresh. A clock that's slow but past that date is believed.
 - The collector's own clock must be right. While it's over five minutes slow, every fresh report is refused as from the future, and is lost.
 - A serial that's all zeros, or all letters F in either case, is a placeholder and is refused. The machine must then send a unique label for that module instead. Modules that share any other serial are pooled as one.
 - `suppressed` is how many of the module's errors went unreported since its last report, up to 4,294,967,295.
-- A machine sends HOLDS or EMPTY for each slot when it starts. That's how the collector learns that a quiet module has moved, or that a bad one is gone.
+- A machine sends HOLDS or EMPTY for each slot whenever it picks a new `boot`. That's how the collector learns that a quiet module has moved, or that a bad one is gone.
 - RETIRED says that the machine has taken a page out of use, and STUCK that it tried and couldn't. `page` is from 0 to 8,388,607, and needn't have had errors. Both count as a HOLDS for MODULES and HISTORY.
-- A machine has to report its retired and stuck pages again whenever its reporter starts, since those of an earlier `boot` no longer count.
+- A machine has to report its retired and stuck pages again, for all of its modules, whenever it picks a new `boot`, since those of an earlier `boot` no longer count.
 
 The reply is signed in the same way. `OK id` means that the report is on disk. After `RETRY id` or silence, send it again, since a repeat is counted once. A datagram without a good signature, verb and id gets no reply.
 
@@ -90,6 +90,8 @@ An address with 2 errors or more, including suppressed ones, is *noisy*. In a fa
 
 ## Retired and stuck pages
 A reboot or a move puts pages back into use. So a RETIRED or a STUCK holds only while its module is installed, and the latest report about that module has the same machine, boot and slot. Among those that hold for a page, the greatest sequence number decides whether it's *retired* or *stuck*, whatever their times and order of arrival. Any other page is neither.
+
+If a module leaves a slot and comes back to it within one boot, its earlier RETIRED and STUCK reports hold again. Those pages aren't listed, even if the move put them back into use. **So a machine has to pick a new `boot` whenever a module is put in while its reporter is running.**
 
 A page is *faulty* if it belongs to a failing cell or row, or to a noisy address in a failing column or bank. Errors in retired and stuck pages count as any others do, so those pages can be faulty too.
 

@@ -245,6 +245,18 @@ test "a boot's reports hold again once it has the latest word on the module" {
   expect ask(state, "REPAIRS S") == ["OK 1", "retired page=64 faulty=no {at_t}"]
 }
 
+test "a module that comes back to its slot has its earlier reports again, unless the boot is new" {
+  var state = State.new()
+  state.hear(["RETIRED m b 1 T 0 S 64", "EMPTY m b 2 T+10 0"])
+  expect ask(state, "REPAIRS S") == ["OK 0"]
+
+  state.hear(["HOLDS m b 3 T+20 0 S"])
+  expect ask(state, "REPAIRS S") == ["OK 1", "retired page=64 faulty=no {at_t}"]
+
+  state.hear(["HOLDS m c 1 T+30 0 S"])
+  expect ask(state, "REPAIRS S") == ["OK 0"]
+}
+
 test "pages are in order of their numbers, however many digits those have" {
   var state = State.new()
   for sequence, page in [8_388_607, 1000, 64, 0, 256] {
