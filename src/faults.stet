@@ -14,6 +14,9 @@ pub table Kind | threshold: Int {
   cell         | 2
 }
 
+// Faults spread, so this is enough for a row whose neighbor has reached the threshold by itself.
+const threshold_beside_fault = 2
+
 // A bank's evidence has to appear within this time, or years of strays would add up to a fault.
 const bank_window = 24h * 7
 
@@ -278,6 +281,7 @@ fn Diagnosis.find_faults(edit self, kind: Kind) {
   }
 
   suspects = kind.suspects(@strays)
+  sources = spreading_rows(suspects)
   @strays = []
   for at, suspect in suspects {
     // Only a suspect with enough evidence becomes a fault.
@@ -339,7 +343,7 @@ fn Diagnosis.find_faults(edit self, kind: Kind) {
       }
     }
 
-    if kind.is_failing(suspect.spots) {
+    if kind.is_failing(suspect.spots) or suspect.has_caught_fault(sources) {
       @faults.push(suspect)
     } else {
       @strays.extend(suspect.spots)
@@ -406,6 +410,23 @@ fn Kind.is_failing(self, spots: [Spot]) -> Bool {
     :bank => has_bad_week(spots)
     :cell => spots.any(spot => spot.tally.errors() >= @threshold)
   }
+}
+
+// Returns the bank and number of each row that has enough points without a neighbor's help. Only
+// those count against their neighbors, or one fault could run through a whole bank of strays.
+fn spreading_rows(suspects: [Fault]) -> Set<(Bank, Int)> {
+  Set.of(suspects.filter_map(suspect => {
+    :row(bank, row) = suspect.region else return none
+    if suspect.spots.sum(points) >= Kind.row.threshold { (bank, Int(row)) } else { none }
+  }))
+}
+
+// Whether it's a row that has enough evidence, given that it's next to one of these.
+fn Fault.has_caught_fault(self, sources: Set<(Bank, Int)>) -> Bool {
+  @region is :row(bank, row)
+    and has_several_addresses(@spots)
+    and @spots.sum(points) >= threshold_beside_fault
+    and (sources.has((bank, row - 1)) or sources.has((bank, row + 1)))
 }
 
 // One address never makes a row or a column, however the thresholds are tuned.

@@ -23,6 +23,20 @@ test "a row takes three addresses in one bank, or two if one was seen in a storm
   expect failing([spot_at(1, 2, 3), spot_at(1, 2, 4, suppressed: 1)]) == [:row(1, 2)]
 }
 
+test "a row takes only two addresses next to one with three points, whenever they appeared" {
+  source: List<Spot> = [spot_at(1, 2, 3), spot_at(1, 2, 4, suppressed: 1)]
+  (row, first_seen) = (each(1, 3), each(-24h * 999, 0s, 24h * 999))
+  spots = source + [spot_at(1, row, 8, first_seen: first_seen), spot_at(1, row, 9)]
+  expect Set.of(failing(spots)) == Set.of([Region.row(1, 2), Region.row(1, row)])
+}
+
+test "one address next to a failing row is a cell, even with two points from a storm" {
+  (reported, suppressed) = each((2, 0), (1, 1), (1 << 40, 1 << 50))
+  spot = spot_at(1, each(1, 3), 3, reported, suppressed)
+  expect failing(List.filled_by(3, column => spot_at(1, 2, column)) + [spot])
+    == [:row(1, 2), :cell(spot.address)]
+}
+
 test "a column takes five addresses, or three in a storm" {
   expect failing(List.filled_by(4, row => spot_at(1, row, 3))) == []
   expect failing(List.filled_by(5, row => spot_at(1, row, 3))) == [:column(1, 3)]
@@ -79,7 +93,26 @@ test "earlier errors never hide a bank that has just enough evidence" (seed: u64
 }
 
 test "every error is where the model puts it, and nowhere else" (seed: u64, count: u8) {
-  spots = scattered(seed, count, side: each(8, 32, 128))
+  expect_as_modeled(scattered(seed, count, side: each(8, 32, 128)))
+}
+
+// Each row has no errors, one address, one in a storm, two or three.
+test "every pattern of three rows is as the model has it, at either end of a bank" {
+  first = each(0, 131_069)
+  for pattern in 0..125 {
+    var spots = List<Spot>()
+    for at in 0..3 {
+      (addresses, suppressed) = [(0, 0), (1, 0), (1, 9), (2, 0), (3, 0)][pattern / 5.pow(at) % 5]
+      for column in 0..addresses {
+        spots.push(spot_at(1, first + at, 3 * at + column, 1, suppressed))
+      }
+    }
+
+    expect_as_modeled(spots)
+  }
+}
+
+fn expect_as_modeled(spots: [Spot]) {
   diagnosis = diagnose(spots)
 
   var found = Map<Address, Region>(), placed = copy diagnosis.strays

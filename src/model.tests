@@ -91,12 +91,18 @@ fn stay_over(reports: [Report]) -> Stay {
 
 fn points(spots: [Spot]) -> Int { spots.size + spots.count(spot => spot.tally.suppressed != 0) }
 
+fn in_row(spots: [Spot], bank: Int, row: Int) -> List<Spot> {
+  spots.filter(spot => spot.address.bank == bank and spot.address.row == row)
+}
+
 pub fn regions(spots: [Spot]) -> Map<Address, Region> {
   var found = Map<Address, Region>()
   for spot in spots {
     Address { bank, row, .. } = spot.address
-    line = spots.filter(other => other.address.bank == bank and other.address.row == row)
-    if points(line) >= 3 { found[spot.address] = :row(bank, row) }
+    line = in_row(spots, bank, row)
+    has_bad_neighbor = [row - 1, row + 1].any(next => points(in_row(spots, bank, next)) >= 3)
+    needed = if has_bad_neighbor { 2 } else { 3 }
+    if line.size > 1 and points(line) >= needed { found[spot.address] = :row(bank, row) }
   }
 
   outside_rows = spots.filter(spot => not found.has(spot.address))

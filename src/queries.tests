@@ -446,3 +446,112 @@ test "a machine that follows every list tries no page twice, and stays within th
 
   expect 1 <= retired <= 8
 }
+
+// ## Faults that spread to the next row
+
+// Three points in row 100 of bank 1, and two in the next row.
+const bad_row: List<Text> = ["1 100 1", "1 100 2", "1 100 3"]
+const next_row: List<Text> = ["1 101 10", "1 101 20"]
+
+// Returns the state after an error in S at each of these addresses.
+fn state_with(addresses: [Text]) -> State {
+  var state = State.new()
+  for at, address in addresses { state.hear(["ERROR m b {at + 1} T 0 S {address} 0"]) }
+  state
+}
+
+test "one error next to a failing row is a stray" {
+  state = state_with(bad_row + ["1 101 10"])
+  expect ask(state, "ERRORS S").has("stray bank=1 row=101 column=10 reported=1 suppressed=0")
+  expect pages_of_s(state, 4) == "6402,6403"
+}
+
+test "two errors next to a failing row make a row of their own, in either order" {
+  addresses = bad_row + next_row
+  state = state_with(each(addresses, addresses.reversed()))
+  expect ask(state, "FAULTS S") == [
+    "OK 3",
+    "row bank=1 row=100 addresses=3 reported=3 suppressed=0",
+    "row bank=1 row=101 addresses=2 reported=2 suppressed=0",
+    "strays addresses=0 reported=0 suppressed=0",
+  ]
+  expect ask(state, "ERRORS S")[1..].all(line => line.starts_with("row "))
+  expect (pages_of_s(state, 4), trip_to_s(state, 4)) == ("6402,6403,6466,6467", "")
+  expect (pages_of_s(state, 3), trip_to_s(state, 3)) == ("6402,6403", "budget")
+}
+
+test "a fault spreads both ways, but goes no further until the next row has three points" {
+  addresses = bad_row + next_row + ["1 99 30", "1 99 40", "1 102 50", "1 102 60"]
+  state = state_with(addresses)
+  expect ask(state, "FAULTS S") == [
+    "OK 4",
+    "row bank=1 row=99 addresses=2 reported=2 suppressed=0",
+    "row bank=1 row=100 addresses=3 reported=3 suppressed=0",
+    "row bank=1 row=101 addresses=2 reported=2 suppressed=0",
+    "strays addresses=2 reported=2 suppressed=0",
+  ]
+  expect pages_of_s(state, 64) == "6338,6339,6402,6403,6466,6467"
+
+  later = state_with(addresses + ["1 101 70"])
+  expect ask(later, "FAULTS S").has("row bank=1 row=102 addresses=2 reported=2 suppressed=0")
+  expect pages_of_s(later, 64) == "6338,6339,6402,6403,6466,6467,6530,6531"
+}
+
+test "two points aren't enough in another bank, two rows away, or next to two more" {
+  elsewhere: List<Text> = ["2 101 10", "2 101 20", "1 102 30", "1 102 40"]
+  state = state_with(bad_row + elsewhere + ["5 7 1", "5 7 2", "5 8 3", "5 8 4"])
+  expect ask(state, "FAULTS S") == [
+    "OK 2",
+    "row bank=1 row=100 addresses=3 reported=3 suppressed=0",
+    "strays addresses=8 reported=8 suppressed=0",
+  ]
+}
+
+test "a fault doesn't spread to another module" {
+  state = state_after(single_errors("S1", bad_row) + single_errors("S", next_row))
+  expect ask(state, "FAULTS S") == ["OK 1", "strays addresses=2 reported=2 suppressed=0"]
+}
+
+test "the last row of a bank isn't next to the first row of any" {
+  last_row: List<Text> = ["0 131071 1", "0 131071 2", "0 131071 3"]
+  state = state_with(last_row + ["0 0 4", "0 0 5", "1 0 4", "1 0 5", "0 131070 4", "0 131070 5"])
+  expect pages_of_s(state, 64) == "8388480,8388481,8388544,8388545"
+  expect ask(state, "FAULTS S").last() == "strays addresses=4 reported=4 suppressed=0"
+}
+
+test "a row that has caught a fault takes in its cells, and is retired like any other" {
+  var state = state_with(bad_row + ["1 101 10", "1 101 10", "1 101 600"])
+  expect ask(state, "FAULTS S") == [
+    "OK 3",
+    "row bank=1 row=100 addresses=3 reported=3 suppressed=0",
+    "row bank=1 row=101 addresses=2 reported=3 suppressed=0",
+    "strays addresses=0 reported=0 suppressed=0",
+  ]
+
+  state.hear(["RETIRED m b 7 T 0 S 6467"])
+  expect ask(state, "REPAIRS S") == ["OK 1", "retired page=6467 faulty=yes {at_t}"]
+  expect [2, 4].map(budget => pages_of_s(state, budget)) == ["6466", "6402,6403,6466"]
+}
+
+test "a row that has caught a fault is no evidence for a column" {
+  addresses = [101, 200, 300, 400, 500].map(row => "1 {row} 7") + ["1 101 8"]
+  expect trip_to_s(state_with(addresses), 64) == "column"
+
+  state = state_with(addresses + bad_row)
+  expect (pages_of_s(state, 64), trip_to_s(state, 64)) == ("6402,6403,6466,6467", "")
+  expect ask(state, "FAULTS S").last() == "strays addresses=4 reported=4 suppressed=0"
+}
+
+test "nor is it for a bank" {
+  addresses = List.filled_by(30, i => "1 {200 + i} {200 + i}") + next_row
+  expect trip_to_s(state_with(addresses), 64) == "bank"
+  expect trip_to_s(state_with(addresses + bad_row), 64) == ""
+}
+
+test "a storm that gives a row its third point makes its neighbor fail too" {
+  var state = state_with(next_row + ["1 100 1"])
+  expect pages_of_s(state, 64) == ""
+
+  state.hear(["ERROR m b 4 T 0 S 1 100 2 5"])
+  expect pages_of_s(state, 64) == "6402,6403,6466,6467"
+}
