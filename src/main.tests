@@ -477,3 +477,29 @@ test "a stuck page and the advice about it survive a power failure" {
     expect ask("TRIPS 64") == ["OK 0"]
   })
 }
+
+test "errors that arrive at once make a row and its neighbor fail, even after a power failure" {
+  addresses = ["1 100 1", "1 100 2", "1 100 3", "1 101 10", "1 101 20"]
+  with_server(() => {
+    replies = simulate(only: [], () => {
+      tasks.map_index(
+        5,
+        i => tell("ERROR m b {i + 1} 1700000000 0 S {addresses[i]} 0", "socket-{i}"),
+      )
+    })
+
+    expect replies == List.filled_by(5, i => "OK m b {i + 1}")
+    power_loss()
+    start([])
+    expect ask("FAULTS S") == [
+      "OK 3",
+      "row bank=1 row=100 addresses=3 reported=3 suppressed=0",
+      "row bank=1 row=101 addresses=2 reported=2 suppressed=0",
+      "strays addresses=0 reported=0 suppressed=0",
+    ]
+    expect ask("PAGES 4") == ["OK 1", "S machine=m slot=0 pages=6402,6403,6466,6467"]
+    expect ask("TRIPS 4") == ["OK 0"]
+    expect ask("PAGES 3") == ["OK 1", "S machine=m slot=0 pages=6402,6403"]
+    expect ask("TRIPS 3") == ["OK 1", "S machine=m slot=0 reason=budget"]
+  })
+}

@@ -138,6 +138,23 @@ def check_half_retired_rows():
     assert ask("TRIPS 150000")[0] == f"{dead} reason=full"
 
 
+def check_spreading_rows():
+    # Rows with three addresses alternate with rows that have two, until the module is full.
+    sizes = [3, 2] * (MAX_ADDRESSES // 5)
+    errors = [f"4 WIDE 0 {row} {column} 0" for row, size in enumerate(sizes) for column in range(size)]
+    assert tell(errors, "eighth") == ["OK"] * MAX_ADDRESSES
+
+    rows = [f"row bank=0 row={row} addresses={size} reported={size} suppressed=0" for row, size in enumerate(sizes)]
+    assert ask("FAULTS WIDE") == rows + ["strays addresses=0 reported=0 suppressed=0"]
+    assert [line.split()[0] for line in ask("ERRORS WIDE")] == ["row"] * MAX_ADDRESSES
+
+    wide = "WIDE machine=dish slot=4"
+    pages = [str(row * 64 + half) for row in range(len(sizes)) for half in range(2)]
+    assert ask("PAGES 80000")[-1] == f"{wide} pages=" + ",".join(pages)
+    assert ask("TRIPS 79999")[-1] == f"{wide} reason=budget"
+    assert ask("TRIPS 80000")[-1] == f"{wide} reason=full"
+
+
 def main():
     server = start()
     try:
@@ -156,6 +173,7 @@ def main():
         server = start()
         check_page_limit()
         check_half_retired_rows()
+        check_spreading_rows()
         server.terminate()
         assert server.wait(20) == 0
     finally:
