@@ -93,17 +93,35 @@ spec fn is_enough(kind: Kind, spots: [Spot]) -> Bool {
   }
 }
 
-spec fn Fault.has_evidence(self) -> Bool { is_enough(@region.kind(), @spots) }
-
 spec fn spots_in(region: Region, spots: [Spot]) -> [Spot] {
   spots.filter(spot => region.contains(spot.address))
 }
 
+spec fn are_neighbors(one: Region, other: Region) -> Bool {
+  one is :row(bank, row)
+    and other is :row(other_bank, other_row)
+    and bank == other_bank
+    and (row - other_row).abs() == 1
+}
+
+spec fn has_bad_neighbor(region: Region, spots: [Spot]) -> Bool {
+  any other: Region {
+    are_neighbors(region, other) and spots_in(other, spots).sum(worth) >= 3
+  }
+}
+
+// A fault's own errors are enough for it, given what its neighbors have among all of these.
+spec fn Fault.has_evidence(self, all: [Spot]) -> Bool {
+  is_enough(@region.kind(), @spots) or (@spots.sum(worth) >= 2 and has_bad_neighbor(@region, all))
+}
+
 // Whether it's a row or a column that these errors show to be failing.
 spec fn is_failing_line(region: Region, spots: [Spot]) -> Bool {
+  inside = spots_in(region, spots)
   region is :row(_, _) | :column(_, _)
-    and is_spread(spots_in(region, spots))
-    and is_enough(region.kind(), spots_in(region, spots))
+    and is_spread(inside)
+    and (is_enough(region.kind(), inside)
+      or (inside.sum(worth) >= 2 and has_bad_neighbor(region, spots)))
 }
 
 spec fn row_of(spot: Spot) -> Region { :row(spot.address.bank, spot.address.row) }
@@ -169,7 +187,22 @@ pub fn diagnose(spots: [Spot]) -> Diagnosis {
   claim every fault in result.faults { fault.is_sound() }
 
   // Strays are never taken for a fault, which would cost a page or a trip.
-  claim every fault in result.faults { fault.has_evidence() }
+  claim every fault in result.faults { fault.has_evidence(spots) }
+
+  // Neighbors never take a row's errors away, or call off a row that has 3 points of its own.
+  claim every spot in spots {
+    own = spots_in(row_of(spot), spots)
+    if is_spread(own) and own.sum(worth) >= 3 {
+      any fault in result.faults { fault.region == row_of(spot) and fault.spots == own }
+    }
+  }
+
+  // A weaker row never fails unless it's next to such a row, so a fault can't run through strays.
+  claim every fault in result.faults {
+    if fault.region is :row(_, _) and spots_in(fault.region, spots).sum(worth) < 3 {
+      has_bad_neighbor(fault.region, spots)
+    }
+  }
 
   // An address that has had several errors is never dismissed as a stray.
   claim every spot in result.strays { spot.tally.reported + spot.tally.suppressed <= 1 }
@@ -192,6 +225,11 @@ pub fn diagnose(spots: [Spot]) -> Diagnosis {
   var diagnosis = Diagnosis { faults: [], strays: spots }
   for done, kind in Kind.all {
     invariant if done == 0 { diagnosis.strays == spots } else { diagnosis.has_failing_rows(spots) }
+
+    invariant every fault in diagnosis.faults { fault.is_sound() and fault.has_evidence(spots) }
+    invariant every fault in diagnosis.faults {
+      if fault.region is :row(_, _) { fault.spots == spots_in(fault.region, spots) }
+    }
 
     // Banks get every error that the rows left, so a burst among those is still whole.
     invariant if done == Int(Kind.bank) {
@@ -227,8 +265,13 @@ pub fn diagnose(spots: [Spot]) -> Diagnosis {
 
 // Makes a fault of each group of strays that shows a region of this kind to be failing.
 fn Diagnosis.find_faults(edit self, kind: Kind) {
-  proved require every fault in @faults { fault.is_sound() and fault.has_evidence() }
-  claim every fault in @faults { fault.is_sound() and fault.has_evidence() }
+  claim every fault in @faults {
+    (old @faults).has(fault)
+      or (fault.is_sound()
+        and fault.has_evidence(old @strays)
+        and fault.spots == spots_in(fault.region, old @strays))
+  }
+
   claim every spot: Spot { @times_placed(spot) == (old self).times_placed(spot) }
   claim if kind is :cell {
     every spot in @strays { spot.tally.errors() <= 1 }
@@ -285,7 +328,10 @@ fn Diagnosis.find_faults(edit self, kind: Kind) {
   @strays = []
   for at, suspect in suspects {
     // Only a suspect with enough evidence becomes a fault.
-    invariant every fault in @faults { fault.is_sound() and fault.has_evidence() }
+    invariant every fault in @faults {
+      (old @faults).has(fault) or (fault.is_sound() and fault.has_evidence(old @strays))
+    }
+
     invariant if kind is :cell {
       every spot in @strays { spot.tally.reported + spot.tally.suppressed <= 1 }
     }
@@ -342,6 +388,10 @@ fn Diagnosis.find_faults(edit self, kind: Kind) {
         is_burst_in(bank, burst, suspect.spots)
       }
     }
+
+    prove (suspect.region is :row(bank, row)
+        and (sources.has((bank, row - 1)) or sources.has((bank, row + 1))))
+      == has_bad_neighbor(suspect.region, old @strays)
 
     if kind.is_failing(suspect.spots) or suspect.has_caught_fault(sources) {
       @faults.push(suspect)
@@ -415,10 +465,23 @@ fn Kind.is_failing(self, spots: [Spot]) -> Bool {
 // Returns the bank and number of each row that has enough points without a neighbor's help. Only
 // those count against their neighbors, or one fault could run through a whole bank of strays.
 fn spreading_rows(suspects: [Fault]) -> Set<(Bank, Int)> {
-  Set.of(suspects.filter_map(suspect => {
-    :row(bank, row) = suspect.region else return none
-    if suspect.spots.sum(points) >= Kind.row.threshold { (bank, Int(row)) } else { none }
-  }))
+  claim every bank: Bank, row: Int {
+    result.has((bank, row)) == any suspect in suspects {
+      suspect.region is :row(its_bank, its_row)
+        and its_bank == bank
+        and its_row == row
+        and suspect.spots.sum(worth) >= 3
+    }
+  }
+
+  var rows = Set<(Bank, Int)>()
+  for suspect in suspects {
+    if suspect.region is :row(bank, row) and suspect.spots.sum(points) >= Kind.row.threshold {
+      rows.add((bank, row))
+    }
+  }
+
+  rows
 }
 
 // Whether it's a row that has enough evidence, given that it's next to one of these.

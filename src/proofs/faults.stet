@@ -21,7 +21,7 @@ proof fn more_errors_are_worth_more(region: Region, fewer: [Spot], more: [Spot])
 
 // So a column that wasn't failing still isn't, once its cells have been taken out.
 proof fn more_errors_fail_too(region: Region, fewer: [Spot], more: [Spot]) {
-  require are_among(fewer, more), every spot in fewer { more.has(spot) }
+  require region is :column(_, _), are_among(fewer, more), every spot in fewer { more.has(spot) }
   claim if is_failing_line(region, fewer) { is_failing_line(region, more) }
 
   more_errors_are_worth_more(region, fewer, more)
