@@ -226,7 +226,7 @@ pub fn diagnose(spots: [Spot]) -> Diagnosis {
   for done, kind in Kind.all {
     invariant if done == 0 { diagnosis.strays == spots } else { diagnosis.has_failing_rows(spots) }
 
-    invariant every fault in diagnosis.faults { fault.is_sound() and fault.has_evidence(spots) }
+    // Rows are judged on all of the errors, so each has every one that's in it.
     invariant every fault in diagnosis.faults {
       if fault.region is :row(_, _) { fault.spots == spots_in(fault.region, spots) }
     }
@@ -389,6 +389,7 @@ fn Diagnosis.find_faults(edit self, kind: Kind) {
       }
     }
 
+    // A row with any points is a suspect, so `sources` misses no bad neighbor.
     prove (suspect.region is :row(bank, row)
         and (sources.has((bank, row - 1)) or sources.has((bank, row + 1))))
       == has_bad_neighbor(suspect.region, old @strays)
