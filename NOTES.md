@@ -18,12 +18,11 @@
 
 ## Other rules
 - The budget is for each module. PAGES gives what's left to do, so a list replaces the earlier ones only for a machine that sends neither RETIRED nor STUCK.
-- RETIRED and STUCK reports are kept while they don't hold. They hold, or hold again, whenever the latest report about the installed module has their machine, boot and slot. That's so even if the module left the slot and came back within that boot.
+- RETIRED and STUCK reports are kept while they don't hold. They hold, or hold again, whenever the latest report about the installed module has their machine, boot and slot.
 - The limit of 100,000 pages counts retired and stuck pages together, each page once, whether or not their reports hold.
 - The thresholds in README.md stand, and no fault expires.
 - Faults are worked out afresh for each question, so strays and cells can later become part of a row, a column or a bank.
 - Suppressed errors go to the address that reports them. So two addresses in a storm make a row, even a stuck cell and one stray.
-- A row with two addresses fails on 2 points if a neighbor has 3 or more, whenever their errors came. Neighbors are in the same bank of the same module, and their numbers differ by one. A row with only 2 points doesn't help its own neighbors.
 - A row's errors are no evidence for a column or a bank, even if that calls off a trip. Otherwise a few retirable rows would cost one.
 - A bank's 7 days can begin at any address. Those that first appear in the same second are taken in order of row, and then column.
 - A noisy address within a failing bank or column belongs to that fault in FAULTS and ERRORS. Retiring its page never calls off the trip.

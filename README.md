@@ -80,11 +80,17 @@ An address with errors is worth one point, however often it repeats. It's worth 
 
 | Kind | Evidence | Repair |
 |-|-|-|
-| row | 3 points in one row of a bank | retire 2 pages |
+| row | 3 points in one row of a bank, or 2 at two addresses if a neighboring row has 3 or more | retire 2 pages |
 | bank | 32 points that first appeared within 7 days, counting only the earliest address of those days in each column | a trip |
 | column | 5 points in one column of a bank | a trip |
 | cell | 2 errors at one address, including suppressed ones | retire 1 page |
 | stray | whatever is left | none |
+
+Faults spread, which is why a row needs only 2 points next to one with 3 or more. Two rows are *neighbors* if they're in the same bank of the same module, and their numbers differ by one, so rows 0 and 131,071 each have one. The errors' times and order of arrival don't matter, and errors that an earlier build saved count.
+
+- It goes no further. A row with only 2 points doesn't help its own neighbors, even if it's failing.
+- Such a row is a failing row like any other. Its two pages are faulty, and its errors are no evidence for a column or a bank.
+- One address never makes a row, even if it has 2 points from a storm and is next to a failing row.
 
 An address with 2 errors or more, including suppressed ones, is *noisy*. In a failing column or bank, a noisy address has its page listed just as a cell would, and competes for a tight budget by its own errors. An address there with one error earns no page.
 
@@ -141,7 +147,9 @@ Proved about faults:
 - A failing row or column has errors at two addresses or more, and a failing bank in two columns or more.
 - A fault's errors all lie within it, and no row, bank, column or cell is found twice.
 - Every fault has the points or the errors that the table asks for, and a bank's points appeared within 7 days.
-- Every failing row is found, with all of its errors. The strays hold no failing column, and no address with repeated errors.
+- Every failing row is found, with all of its errors, including one that has two addresses and a neighbor with 3 points or more.
+- A row with 3 points or more fails whatever its neighbors have. One with fewer never fails unless a neighbor has 3 or more.
+- The strays hold no failing column, and no address with repeated errors.
 - A bank is found if 32 of its columns get new addresses within 7 days, outside failing rows, whatever other errors it has had.
 - Finding a bank from fewer columns in a storm is only tested. So is counting each column just once for a bank, and that columns come before cells.
 
@@ -155,4 +163,4 @@ Proved about repairs:
 
 Proved about access: a datagram is read as a report only after its signature has been accepted, and a question is answered only after a token has been accepted on that connection. That wrong ones aren't accepted is only tested, and so is that a short token stops the collector from starting.
 
-Also only tested: parsing and printing, the limits on connections, and that acknowledged reports survive crashes and power failures. The lines of all seven answers are compared with a slow model (src/model.tests), after drawn reports for several modules and machines have been repeated, lost and shuffled. One such test runs the whole server, with many senders at once and power failures. test/storm.py fills one module with failing rows, and another with a noisy bank, in the built program. It also reports 100,000 pages each of two modules.
+Also only tested: parsing and printing, the limits on connections, and that acknowledged reports survive crashes and power failures. The lines of all seven answers are compared with a slow model (src/model.tests), after drawn reports for several modules and machines have been repeated, lost and shuffled. One such test runs the whole server, with many senders at once and power failures. test/storm.py fills one module with failing rows, another with a noisy bank, and a third with rows whose faults have spread, in the built program. It also reports 100,000 pages each of two modules.
