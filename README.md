@@ -121,44 +121,45 @@ Send one to a line, beginning with `LOGIN token`. An answer is `OK n` and then n
 | `HISTORY serial` | place that the module has been, oldest first |
 
 ## What's proved, and what's tested
-The proofs go from a parsed report to the saved data, and from there to the lists of pages and trips. They cover calls that return, so they don't rule out a panic or running out of memory, and they take the store's word for what its tables do.
+The proofs go from a parsed report to the saved data, and from there to the lists of pages and trips. They don't rule out a panic or running out of memory, and they assume that the store works as it says.
 
 Proved about counting:
 - A new report that's accepted adds its errors under its module's serial, whichever machine sent it, and changes nothing about any other address.
-- Its id is recognized from then on, and no other id is taken for it. No change to the saved data forgets an id.
-- Recording refuses a report exactly when it's a new error in a full module, or a new report of a page beyond the limit. Those refusals change nothing, and nor does a repeat.
-- No change lowers an address's count, and each puts as many errors into histories as it counts at addresses. These two are also checked at every save.
-- A reply says `OK` only after that very report was recorded or found to be a repeat, and the store has said that a change is on disk. That the recording is part of that change is only tested.
-- A reply never says `REFUSED` after a change has succeeded for that report.
-- A report that's dated before 2020, or has a placeholder, goes to be recorded only if its id was found to be a repeat.
-- A report is judged `past`, `future` or `serial` exactly as the table says. That the reply gives that judgment, in the table's order, is only tested.
+- Its id is never forgotten, and no other id is mistaken for it.
+- Recording a repeat changes nothing. Recording refuses only a new error in a full module or a new page beyond the limit, and always refuses those.
+- An address's count never goes down, and the histories gain as many errors as the addresses do. Both are also checked at every save.
+- A reply says `OK` only after that very report was recorded or found to be a repeat, and the store has confirmed a write to disk. That the write includes the report is only tested.
+- A datagram whose write to disk succeeded is never answered `REFUSED`. That a later copy of a counted report is never refused is only tested.
+- The checks for `past`, `future` and `serial` are exactly the table's. That a report which fails one gets that reply, in the table's order, is only tested.
+- A report that's dated before 2020, or has a placeholder, is never recorded unless it's taken for a repeat. Telling whether such a report is a repeat is only tested, and so is keeping out a report from the future.
 
 Proved about where modules are:
 - Whatever order the recorded reports arrived in, a module is in a slot exactly when one of them puts it there, and no later one is about that module or that slot.
 - A report extends its module's stay in that slot and boot, and no other stay. Joining stays into a history is only tested.
 
 Proved about retired and stuck pages:
-- Whatever order the recorded reports arrived in, the one with the greatest number is kept for each page of a module, from each slot and boot.
-- PAGES, TRIPS and REPAIRS go by just those from the slot and the boot of the latest report about an installed module.
+- Whatever order the recorded reports arrived in, the greatest sequence number decides about a page, within one slot and boot.
+- PAGES, TRIPS and REPAIRS count a page as retired or stuck only if its module is installed, and it was reported from the same slot and boot as that module's latest report. They miss no such page.
 - REPAIRS has every retired or stuck page and no other, and says rightly whether each is faulty. That it has each once, in order, is only tested.
 
 Proved about faults:
-- A module's errors are all read back, each once, and each ends up in exactly one fault or in the strays.
+- Each of a module's saved errors ends up in exactly one fault or in the strays.
 - A failing row or column has errors at two addresses or more, and a failing bank in two columns or more.
 - A fault's errors all lie within it, and no row, bank, column or cell is found twice.
-- Every fault has the points or the errors that the table asks for, and a bank's points appeared within 7 days.
+- Every fault has the points or the errors that the table asks for, and a bank's points appeared within 7 days. That a bank counts just one address in each column is only tested.
 - Every failing row is found, with all of its errors, including one that has two addresses and a neighbor with 3 points or more.
 - A row with 3 points or more fails whatever its neighbors have. One with fewer never fails unless a neighbor has 3 or more.
-- The strays hold no failing column, and no address with repeated errors.
-- A bank is found if 32 of its columns get new addresses within 7 days, outside failing rows, whatever other errors it has had.
-- Finding a bank from fewer columns in a storm is only tested. So is counting each column just once for a bank, and that columns come before cells.
+- A noisy address is never a stray.
+- The strays hold no failing column. That a column with noisy addresses is found, and isn't taken for separate cells, is only tested.
+- A bank is found if 32 of its columns get new addresses within 7 days, outside failing rows, whatever other errors it has had. Finding one from fewer columns in a storm is only tested.
 
-Proved about repairs:
+Proved about repairs, going by the faults that were found. Finding some columns and banks is only tested, so it isn't proved that every one of those gets its trip:
 - Pages and trips are only for installed modules, and name the slot that each is in.
 - Each listed page is faulty, and is neither retired nor stuck. A list never takes its module's retired pages past the budget. No page is listed twice, and a row's pages that are still needed are listed together or not at all.
 - When the remaining budget can pay for all the pages that an installed module still needs, every noisy address is in a listed, retired or stuck page, whatever fault it belongs to.
-- A cell, a row, or a noisy address in a column or a bank is left out only if the rest of the budget can't pay for the pages that it still needs. That a tight budget covers the most errors is only tested, against the slow model and, where no page is retired or stuck, against every subset.
-- An installed module justifies a trip exactly when it has a failing bank, a failing column, a stuck faulty page, more faulty pages than the budget or one that's neither retired nor listed, or is full. The reason is the first of those that's true. Without a trip, each of its faulty pages is listed, or is retired where the module is now.
+- A cell, a row, or a noisy address in a column or a bank is left out of a list only if the pages that it still needs wouldn't fit beside the listed ones. That a tight budget covers the most errors is only tested.
+- An installed module justifies a trip exactly when one of the five reasons under TRIPS is true, and the first true one is given.
+- Without a trip, each faulty page of an installed module is listed, or is retired where the module is now.
 - A module that has no fault and isn't full never justifies a trip, whatever pages are retired or stuck.
 
 Proved about access: a datagram is read as a report only after its signature has been accepted, and a question is answered only after a token has been accepted on that connection. That wrong ones aren't accepted is only tested, and so is that a short token stops the collector from starting.
