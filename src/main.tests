@@ -503,3 +503,21 @@ test "errors that arrive at once make a row and its neighbor fail, even after a 
     expect ask("TRIPS 3") == ["OK 1", "S machine=m slot=0 reason=budget"]
   })
 }
+
+test "a bank's trip stands after a late plain error, and after a crash" {
+  with_server(() => {
+    for i in 1..=16 {
+      expect tell("ERROR m b {i} {1_700_000_000 + 60 * i} 0 S 0 {10 * i} {i} 1") == "OK m b {i}"
+    }
+
+    expect tell("ERROR m b 17 1700000500 0 S 0 999 16 0") == "OK m b 17"
+    power_loss()
+    start([])
+    expect ask("TRIPS 64") == ["OK 1", "S machine=m slot=0 reason=bank"]
+    expect ask("FAULTS S") == [
+      "OK 2",
+      "bank bank=0 addresses=17 reported=17 suppressed=16",
+      "strays addresses=0 reported=0 suppressed=0",
+    ]
+  })
+}

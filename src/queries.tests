@@ -99,9 +99,9 @@ test "failing banks and columns are listed, and justify trips" {
 }
 
 test "years of strays don't hide a bank that then dies within an hour" {
-  day = 86_400
-  strays = List.filled_by(1000, i => "ERROR m {i * day} 0 S 4 {i} {i} 0")
-  burst = List.filled_by(2000, i => "ERROR m {1100 * day + i} 0 S 4 {2000 + i} {i % 1000} 0")
+  strays = List.filled_by(1000, i => "ERROR m {i * day.seconds()} 0 S 4 {i} {i} 0")
+  burst =
+    List.filled_by(2000, i => "ERROR m {1100 * day.seconds() + i} 0 S 4 {2000 + i} {i % 1000} 0")
   expect ask(state_after(strays), "TRIPS 64") == ["OK 0"]
   expect ask(state_after(strays + burst), "TRIPS 64") == ["OK 1", "S machine=m slot=0 reason=bank"]
 }
@@ -554,4 +554,47 @@ test "a storm that gives a row its third point makes its neighbor fail too" {
 
   state.hear(["ERROR m b 4 T 0 S 1 100 2 5"])
   expect pages_of_s(state, 64) == "6402,6403,6466,6467"
+}
+
+// ## When the evidence for a bank or a column appeared
+
+const day = 24h
+
+// A report of an error in S, at an address written as "bank row column", this long after T.
+fn error_at(address: Str, after: Duration = 0s, suppressed: Size = 0) -> Text {
+  "ERROR m {1_700_000_000 + after.seconds()} 0 S {address} {suppressed}"
+}
+
+// Two points in each of the columns from 1 to `count`, a minute apart.
+fn storm_across(count: Size) -> List<Text> {
+  List.filled_by(count, at => error_at("0 {10 * (at + 1)} {at + 1}", 1m * (at + 1), suppressed: 1))
+}
+
+test "an earlier plain error in one of its columns doesn't call off a bank, in either order" {
+  expect trip_to_s(state_after(storm_across(16)), 64) == "bank"
+
+  errors = storm_across(16) + [error_at("0 999 16", 500s)]
+  state = state_after(each(errors, errors.reversed()))
+  expect trip_to_s(state, 64) == "bank"
+  expect ask(state, "FAULTS S") == [
+    "OK 2",
+    "bank bank=0 addresses=17 reported=17 suppressed=16",
+    "strays addresses=0 reported=0 suppressed=0",
+  ]
+}
+
+test "a bank counts one address in each column, the best that first appeared in its week" {
+  var errors = storm_across(15) + [error_at("0 998 16", 500s), error_at("0 999 16", 500s)]
+  expect trip_to_s(state_after(errors), 64) == ""
+
+  errors.push(error_at("0 160 16", day * 30, suppressed: 1))
+  expect trip_to_s(state_after(errors), 64) == ""
+
+  errors.push(error_at("0 999 16", day * 40, suppressed: 1))
+  expect trip_to_s(state_after(errors), 64) == "bank"
+  expect ask(state_after(errors), "FAULTS S") == [
+    "OK 2",
+    "bank bank=0 addresses=18 reported=19 suppressed=17",
+    "strays addresses=0 reported=0 suppressed=0",
+  ]
 }
