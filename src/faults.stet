@@ -137,9 +137,9 @@ spec fn Diagnosis.has_failing_rows(self, spots: [Spot]) -> Bool {
   }
 }
 
-// Errors in 32 columns or more, which all first appeared within a week.
+// Errors in different columns, worth 32 points or more, which all first appeared within a week.
 spec fn is_burst(spots: [Spot]) -> Bool {
-  spots.size >= 32
+  spots.sum(worth) >= 32
     and spots.all_distinct(spot => spot.address.column)
     and every one in spots, other in spots { one.tally.first_seen - other.tally.first_seen <= 168h }
 }

@@ -92,6 +92,29 @@ test "earlier errors never hide a bank that has just enough evidence" (seed: u64
   expect failing(week + earlier) == [:bank(1)]
 }
 
+// The errors come one by one, in no order of date, so each fault passes through just enough
+// evidence.
+test "a new address never calls off a bank or a column, unless it makes a row fail" (seed: u64) {
+  var rng = random.new(seed), spots = List<Spot>()
+  (columns, hours) = each((24, 200), (64, 400), (8, 24 * 400))
+  for _ in 0..80 {
+    spot = spot_at(
+      1,
+      rng.below(500),
+      rng.below(columns),
+      suppressed: rng.below(2),
+      first_seen: 1h * rng.below(hours),
+    )
+    if spots.any(known => known.address == spot.address) { continue }
+
+    before = failing(spots)
+    spots.push(spot)
+    after = failing(spots)
+    if after.any(region => region is :row(_, _) and not before.has(region)) { continue }
+    expect after.has(:bank(1)) or before.all(region => not region.is_wide() or after.has(region))
+  }
+}
+
 test "every error is where the model puts it, and nowhere else" (seed: u64, count: u8) {
   expect_as_modeled(scattered(seed, count, side: each(8, 32, 128)))
 }

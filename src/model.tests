@@ -125,15 +125,12 @@ pub fn regions(spots: [Spot]) -> Map<Address, Region> {
   found
 }
 
-fn appearance(spot: Spot) -> (Moment, Address) { (spot.tally.first_seen, spot.address) }
-
 fn has_bad_week(spots: [Spot]) -> Bool {
   spots.any(first => {
-    end = first.tally.first_seen + 168h
-    week =
-      spots.filter(spot => appearance(first) <= appearance(spot) and spot.tally.first_seen <= end)
+    start = first.tally.first_seen
+    week = spots.filter(spot => start <= spot.tally.first_seen <= start + 168h)
     columns = week.group_by(spot => spot.address.column)
-    points(columns.map((_, column) => column.sorted_by(appearance)[0])) >= 32
+    columns.map((_, column) => column.map(spot => points([spot])).max() else 0).sum() >= 32
   })
 }
 
