@@ -81,7 +81,7 @@ An address with errors is worth one point, however often it repeats. It's worth 
 | Kind | Evidence | Repair |
 |-|-|-|
 | row | 3 points in one row of a bank, or 2 at two addresses if a neighboring row has 3 or more | retire 2 pages |
-| bank | 32 points that first appeared within 7 days, counting only the earliest address of those days in each column | a trip |
+| bank | 32 points that first appeared within 7 days, counting only the best address of those days in each column | a trip |
 | column | 5 points in one column of a bank | a trip |
 | cell | 2 errors at one address, including suppressed ones | retire 1 page |
 | stray | whatever is left | none |

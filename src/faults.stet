@@ -504,46 +504,34 @@ fn points(spot: Spot) -> Int {
   if spot.tally.suppressed > 0 { 2 } else { 1 }
 }
 
-// Tries the week that begins at each address. Only that week's earliest address in each column
-// counts, which keeps one bad column from passing for a bank.
+// Tries the week that begins at each address. Only that week's best address in each column counts,
+// which keeps one bad column from passing for a bank. So a column gives a point if it has any
+// address, and a second if it has one from a storm.
 fn has_bad_week(spots: [Spot]) -> Bool {
   claim if result { is_enough(:bank, spots) }
   claim every bank: Bank, burst: List<Spot> {
     if is_burst_in(bank, burst, spots) { result }
   }
 
-  by_age = spots.sorted_by(spot => (spot.tally.first_seen, spot.address))
-  prove is_oldest_first(by_age)
-
-  var week = List<Spot>()  // This stays short, since the loop ends once it has enough points.
-  for at, first in reverse by_age {
-    invariant every spot in week { by_age[at..].has(spot) }
-    invariant every end: Moment { worth_in_week(week, end) <= worth_in_week(by_age[at..], end) }
-    invariant week.all_distinct(spot => spot.address.column)
-    invariant has_columns_of_first_week(week, by_age[at..])
-    invariant every bank: Bank, burst: List<Spot> { not is_burst_in(bank, burst, by_age[at..]) }
-
-    spec before = week
-    week.retain(later => {
-      later.address.column != first.address.column
-        and later.tally.first_seen - first.tally.first_seen <= bank_window
-    })
-
-    prove every end: Moment { worth_in_week(week, end) <= worth_in_week(before, end) }
-    week.push(first)
-    prove by_age[at..] == [first] + by_age[at + 1..]
-    prove every end: Moment { worth_in_week(week, end) <= worth_in_week(by_age[at..], end) }
-
-    if week.sum(points) >= Kind.bank.threshold {
-      proof full_week_is_enough(week, by_age, at)
-      return true
-    }
-
-    prove has_columns_of_first_week(week, by_age[at..])
-    prove every bank: Bank, burst: List<Spot> { not is_burst_in(bank, burst, by_age[at..]) } by {
-      short_week_begins_no_burst(bank, burst, week, by_age[at..])
-    }
+  // These stay short, since the loop ends once they have enough points.
+  var seen = List<Spot>(), in_storm = List<Spot>()
+  for first in reverse spots.sorted_by(spot => spot.tally.first_seen) {
+    begin_week_at(first, edit seen, 1)
+    begin_week_at(first, edit in_storm, 2)
+    if seen.size + in_storm.size >= Kind.bank.threshold { return true }
   }
 
   false
+}
+
+// Moves a week back in time. Of its addresses that have `min_points`, `kept` has the earliest in
+// each column, since that's the last to drop out.
+fn begin_week_at(first: Spot, edit kept: List<Spot>, min_points: Int) {
+  counts = points(first) >= min_points
+  kept.retain(later => {
+    later.tally.first_seen - first.tally.first_seen <= bank_window
+      and not (counts and later.address.column == first.address.column)
+  })
+
+  if counts { kept.push(first) }
 }
