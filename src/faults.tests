@@ -76,6 +76,15 @@ test "a stray a day never adds up to a bank" {
   expect failing(List.filled_by(1000, day => spot_at(1, day, day, first_seen: 24h * day))) == []
 }
 
+test "three years of strays make no bank or column in any of twenty modules" {
+  var rng = random.new(u64(each(0..20)))
+  spots = List.filled_by(10_000, _ => {
+    spot_at(rng.below(32), rng.below(131_072), rng.below(1024), first_seen: 1h * rng.below(26_280))
+  })
+
+  expect failing(spots).filter(region => region.is_wide()) == []
+}
+
 test "earlier errors never hide a bank that has just enough evidence" (seed: u64, count: u8) {
   var rng = random.new(seed)
   in_storm = rng.below(17)

@@ -598,3 +598,51 @@ test "a bank counts one address in each column, the best that first appeared in 
     "strays addresses=0 reported=0 suppressed=0",
   ]
 }
+
+test "five single errors in one column, 200 days apart, are strays" {
+  errors = List.filled_by(5, at => error_at("0 {100 * (at + 1)} 7", day * 200 * at))
+  state = state_after(errors)
+  expect (trip_to_s(state, 0), pages_of_s(state, 64)) == ("", "")
+  expect ask(state, "FAULTS S") == ["OK 1", "strays addresses=5 reported=5 suppressed=0"]
+
+  later = state_after(errors + [error_at("0 100 7", day * 800)])
+  expect ask(later, "ERRORS S").has("cell bank=0 row=100 column=7 reported=2 suppressed=0")
+  expect (trip_to_s(later, 64), pages_of_s(later, 64)) == ("", "6400")
+}
+
+test "a column needs its points within 90 days, and then takes its errors of any date" {
+  four = [100, 200, 300, 400].map(row => error_at("0 {row} 7"))
+  expect trip_to_s(state_after(four + [error_at("0 500 7", 7_776_001s)]), 64) == ""
+
+  five = four + [error_at("0 500 7", 7_776_000s)]
+  expect trip_to_s(state_after(five), 64) == "column"
+
+  state = state_after(five + [error_at("0 600 7", day * -400), error_at("0 700 7", day * 800)])
+  expect trip_to_s(state, 64) == "column"
+  expect ask(state, "FAULTS S") == [
+    "OK 2",
+    "column bank=0 column=7 addresses=7 reported=7 suppressed=0",
+    "strays addresses=0 reported=0 suppressed=0",
+  ]
+}
+
+test "a late error can complete a column's 90 days, and its noisy pages stay listed" {
+  errors =
+    [100, 200].map(row => error_at("0 {row} 7", suppressed: 1)) + [error_at("0 300 7", day * 100)]
+  state = state_after(errors)
+  expect ask(state, "FAULTS S") == [
+    "OK 3",
+    "cell bank=0 row=100 column=7 addresses=1 reported=1 suppressed=1",
+    "cell bank=0 row=200 column=7 addresses=1 reported=1 suppressed=1",
+    "strays addresses=1 reported=1 suppressed=0",
+  ]
+  expect (trip_to_s(state, 64), pages_of_s(state, 64)) == ("", "6400,12800")
+
+  later = state_after(errors + [error_at("0 400 7", day * 50)])
+  expect (trip_to_s(later, 64), pages_of_s(later, 64)) == ("column", "6400,12800")
+  expect ask(later, "FAULTS S") == [
+    "OK 2",
+    "column bank=0 column=7 addresses=4 reported=4 suppressed=2",
+    "strays addresses=0 reported=0 suppressed=0",
+  ]
+}
