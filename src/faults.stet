@@ -76,8 +76,27 @@ spec fn worth(spot: Spot) -> Int {
   if spot.tally.suppressed == 0 { 1 } else { 2 }
 }
 
-spec fn worth_in_week(spots: [Spot], end: Moment) -> Int {
-  spots.sum(spot => if 0s <= end - spot.tally.first_seen <= 168h { worth(spot) } else { 0 })
+spec fn appeared_within(span: Duration, spots: [Spot]) -> Bool {
+  every one in spots, other in spots { one.tally.first_seen - other.tally.first_seen <= span }
+}
+
+// Errors that are enough for a bank or a column, and that first appeared close enough together.
+spec fn is_burst(kind: Kind, spots: [Spot]) -> Bool {
+  match kind {
+    :bank => spots.sum(worth) >= 32
+      and spots.all_distinct(spot => spot.address.column)
+      and appeared_within(168h, spots)
+    :column => spots.sum(worth) >= 5
+      and spots.all_distinct(spot => spot.address.row)
+      and appeared_within(7_776_000s, spots)
+    :row | :cell => false
+  }
+}
+
+spec fn has_burst(kind: Kind, spots: [Spot]) -> Bool {
+  any burst: List<Spot> {
+    is_burst(kind, burst) and every spot in burst { spots.has(spot) }
+  }
 }
 
 spec fn spans_columns(spots: [Spot]) -> Bool {
@@ -87,8 +106,8 @@ spec fn spans_columns(spots: [Spot]) -> Bool {
 spec fn is_enough(kind: Kind, spots: [Spot]) -> Bool {
   match kind {
     :row => spots.sum(worth) >= 3
-    :column => spots.sum(worth) >= 5
-    :bank => (any end: Moment { worth_in_week(spots, end) >= 32 }) and spans_columns(spots)
+    :column => has_burst(:column, spots)
+    :bank => has_burst(:bank, spots) and spans_columns(spots)
     :cell => any spot in spots { spot.tally.reported + spot.tally.suppressed >= 2 }
   }
 }
@@ -137,19 +156,12 @@ spec fn Diagnosis.has_failing_rows(self, spots: [Spot]) -> Bool {
   }
 }
 
-// Errors in different columns, worth 32 points or more, which all first appeared within a week.
-spec fn is_burst(spots: [Spot]) -> Bool {
-  spots.sum(worth) >= 32
-    and spots.all_distinct(spot => spot.address.column)
-    and every one in spots, other in spots { one.tally.first_seen - other.tally.first_seen <= 168h }
-}
-
 spec fn is_burst_in(bank: Bank, burst: [Spot], spots: [Spot]) -> Bool {
   claim if result {
     any spot in spots { spot.address.bank == bank }
   }
 
-  is_burst(burst) and every spot in burst { spots.has(spot) and spot.address.bank == bank }
+  is_burst(:bank, burst) and every spot in burst { spots.has(spot) and spot.address.bank == bank }
 }
 
 // A burst outside the failing rows makes its bank a fault, whatever other errors there have been.

@@ -128,6 +128,10 @@ test "every error is where the model puts it, and nowhere else" (seed: u64, coun
   expect_as_modeled(scattered(seed, count, side: each(8, 32, 128)))
 }
 
+test "so is every error of those that are spread over months or years" (seed: u64, count: u8) {
+  expect_as_modeled(scattered(seed, count, side: each(32, 64), days: each(120, 400, 1100)))
+}
+
 // Each row has no errors, one address, one in a storm, two or three.
 test "every pattern of three rows is as the model has it, at either end of a bank" {
   first = each(0, 131_069)

@@ -115,7 +115,7 @@ pub fn regions(spots: [Spot]) -> Map<Address, Region> {
   for spot in left {
     Address { bank, column, .. } = spot.address
     line = left.filter(other => other.address.bank == bank and other.address.column == column)
-    if points(line) >= 5 {
+    if has_bad_quarter(line) {
       found[spot.address] = :column(bank, column)
     } else if spot.tally.reported + spot.tally.suppressed > 1 {
       found[spot.address] = :cell(spot.address)
@@ -131,6 +131,13 @@ fn has_bad_week(spots: [Spot]) -> Bool {
     week = spots.filter(spot => start <= spot.tally.first_seen <= start + 168h)
     columns = week.group_by(spot => spot.address.column)
     columns.map((_, column) => column.map(spot => points([spot])).max() else 0).sum() >= 32
+  })
+}
+
+fn has_bad_quarter(spots: [Spot]) -> Bool {
+  spots.any(first => {
+    start = first.tally.first_seen
+    points(spots.filter(spot => start <= spot.tally.first_seen <= start + 7_776_000s)) >= 5
   })
 }
 

@@ -19,7 +19,7 @@ pub fn spot_at(
 }
 
 // Scatters errors over a small corner of a module, so that some of them line up.
-pub fn scattered(seed: u64, count: u8, side: Int) -> List<Spot> {
+pub fn scattered(seed: u64, count: u8, side: Int, days: Int = 16) -> List<Spot> {
   var rng = random.new(seed), spots = Map<Address, Spot>()
   for _ in 0..count {
     spot = spot_at(
@@ -28,7 +28,7 @@ pub fn scattered(seed: u64, count: u8, side: Int) -> List<Spot> {
       rng.below(side) * (1024 / side),
       reported: if rng.below(3) == 0 { 2 + rng.below(9) } else { 1 },
       suppressed: if rng.below(5) == 0 { 1 + rng.below(9) } else { 0 },
-      first_seen: 24h * rng.below(16),
+      first_seen: 24h * rng.below(days),
     )
     spots[spot.address] = spot
   }
