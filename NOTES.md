@@ -16,6 +16,7 @@
 10. A row with 3 points or more is failing, with all of its errors, whatever its neighbors have.
 11. A row with fewer than 3 points never fails unless a neighbor has 3 or more.
 12. An error at a new address never calls off a trip for a bank or a column, unless it makes a row fail.
+13. A column never fails unless 5 of its points first appeared within 90 days.
 
 ## Other rules
 - The budget is for each module. PAGES gives what's left to do, so a list replaces the earlier ones only for a machine that sends neither RETIRED nor STUCK.
@@ -25,7 +26,7 @@
 - Faults are worked out afresh for each question, so strays and cells can later become part of a row, a column or a bank.
 - Suppressed errors go to the address that reports them. So two addresses in a storm make a row, even a stuck cell and one stray.
 - A row's errors are no evidence for a column or a bank, even if that calls off a trip. Otherwise a few retirable rows would cost one.
-- A bank's 7 days can begin at any address.
+- A late report can move an address's first appearance back, out of a bank's 7 days or a column's 90, and so call off a trip. Rule 12 is only about new addresses.
 - A noisy address within a failing bank or column belongs to that fault in FAULTS and ERRORS. Retiring its page never calls off the trip.
 - A tight budget may be spent on any of several equally good lists, and other errors can change which.
 - A report from the future is given up, and isn't retried.

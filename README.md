@@ -82,9 +82,13 @@ An address with errors is worth one point, however often it repeats. It's worth 
 |-|-|-|
 | row | 3 points in one row of a bank, or 2 at two addresses if a neighboring row has 3 or more | retire 2 pages |
 | bank | 32 points that first appeared within 7 days, counting only the best address of those days in each column | a trip |
-| column | 5 points in one column of a bank | a trip |
+| column | 5 points in one column of a bank that first appeared within 90 days, so at most 7,776,000 seconds apart | a trip |
 | cell | 2 errors at one address, including suppressed ones | retire 1 page |
 | stray | whatever is left | none |
+
+The 7 or 90 days can begin at any address. An address *first appeared* at the earliest time that a report gives for it, and has its points then, even if its storm came later. A failing bank or column takes all of its errors that the kinds above it left, whatever their dates, and doesn't expire. Errors that an earlier build saved are judged by the same rules.
+
+**The 90 days have a limit either way.** A column that fails more slowly is taken for strays and cells, and gets no trip of its own. And chance can still put 5 points in a sound column within 90 days, the more easily the more strays a module has.
 
 Faults spread, which is why a row needs only 2 points next to one with 3 or more. Two rows are *neighbors* if they're in the same bank of the same module, and their numbers differ by one, so rows 0 and 131,071 each have one. The errors' times and order of arrival don't matter, and errors that an earlier build saved count.
 

@@ -17,8 +17,9 @@ pub table Kind | threshold: Int {
 // Faults spread, so this is enough for a row whose neighbor has reached the threshold by itself.
 const threshold_beside_fault = 2
 
-// A bank's evidence has to appear within this time, or years of strays would add up to a fault.
+// Evidence has to appear within these times, or years of strays would add up to a trip.
 const bank_window = 24h * 7
+const column_window = 24h * 90
 
 pub type Region = row(Bank, Row) | column(Bank, Column) | bank(Bank) | cell(Address)
 
@@ -469,8 +470,10 @@ fn Kind.is_failing(self, spots: [Spot]) -> Bool {
   }
 
   match self {
-    :row | :column => has_several_addresses(spots) and spots.sum(points) >= @threshold
-    :bank => has_bad_week(spots)
+    :row => has_several_addresses(spots) and spots.sum(points) >= @threshold
+    :column => has_several_addresses(spots)
+      and has_bad_window(spots, @threshold, column_window, spot => spot.address.row)
+    :bank => has_bad_window(spots, @threshold, bank_window, spot => spot.address.column)
     :cell => spots.any(spot => spot.tally.errors() >= @threshold)
   }
 }
@@ -516,33 +519,34 @@ fn points(spot: Spot) -> Int {
   if spot.tally.suppressed > 0 { 2 } else { 1 }
 }
 
-// Tries the week that begins at each address. Only that week's best address in each column counts,
-// which keeps one bad column from passing for a bank. So a column gives a point if it has any
+// Tries the window that begins at each address. Only that window's best address in each line
+// counts, which keeps one bad column from passing for a bank. So a line gives a point if it has any
 // address, and a second if it has one from a storm.
-fn has_bad_week(spots: [Spot]) -> Bool {
-  claim if result { is_enough(:bank, spots) }
-  claim every bank: Bank, burst: List<Spot> {
-    if is_burst_in(bank, burst, spots) { result }
-  }
-
+fn has_bad_window(spots: [Spot], threshold: Int, window: Duration, line: fn(Spot) -> Int) -> Bool {
   // These stay short, since the loop ends once they have enough points.
   var seen = List<Spot>(), in_storm = List<Spot>()
   for first in reverse spots.sorted_by(spot => spot.tally.first_seen) {
-    begin_week_at(first, edit seen, 1)
-    begin_week_at(first, edit in_storm, 2)
-    if seen.size + in_storm.size >= Kind.bank.threshold { return true }
+    begin_window_at(first, edit seen, 1, window, line)
+    begin_window_at(first, edit in_storm, 2, window, line)
+    if seen.size + in_storm.size >= threshold { return true }
   }
 
   false
 }
 
-// Moves a week back in time. Of its addresses that have `min_points`, `kept` has the earliest in
-// each column, since that's the last to drop out.
-fn begin_week_at(first: Spot, edit kept: List<Spot>, min_points: Int) {
+// Moves a window back in time. Of its addresses that have `min_points`, `kept` has the earliest in
+// each line, since that's the last to drop out.
+fn begin_window_at(
+  first: Spot,
+  edit kept: List<Spot>,
+  min_points: Int,
+  window: Duration,
+  line: fn(Spot) -> Int,
+) {
   counts = points(first) >= min_points
   kept.retain(later => {
-    later.tally.first_seen - first.tally.first_seen <= bank_window
-      and not (counts and later.address.column == first.address.column)
+    later.tally.first_seen - first.tally.first_seen <= window
+      and not (counts and line(later) == line(first))
   })
 
   if counts { kept.push(first) }

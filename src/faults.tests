@@ -55,6 +55,14 @@ test "a column that has just enough evidence is withdrawn when a row takes one o
   expect failing(column + [spot_at(1, 2, 8), spot_at(1, 2, 9)]) == [:row(1, 2)]
 }
 
+test "a column is withdrawn when a late report shows that one of its addresses is much older" {
+  column = List.filled_by(4, row => spot_at(1, row, 3))
+  expect failing(column + [spot_at(1, 9, 3)]) == [:column(1, 3)]
+
+  older = spot_at(1, 9, 3, reported: 2, first_seen: -24h * 91)
+  expect failing(column + [older]) == [:cell(older.address)]
+}
+
 test "a bank takes 32 scattered addresses within a week" {
   almost = List.filled_by(31, i => spot_at(1, i, i))
   expect failing(almost) == []
