@@ -521,3 +521,15 @@ test "a bank's trip stands after a late plain error, and after a crash" {
     ]
   })
 }
+
+test "while the disk fails, a repeat gets OK even just after new reports" {
+  texts = [1, 2, 3, 1].map(n => "HOLDS w b {n} 1700000000 0 W") + ["HOLDS m b 1 1700000000 0 S"]
+  with_server(() => {
+    expect tell("HOLDS m b 1 1700000000 0 S") == "OK m b 1"
+
+    set_disk_fault(each(:full, :error))
+    replies = simulate(only: [], () => tasks.map_index(5, i => tell(texts[i], "socket-{i}")))
+    expect replies == ["RETRY w b 1", "RETRY w b 2", "RETRY w b 3", "RETRY w b 1", "OK m b 1"]
+    expect ask("MODULES") == ["OK 1", "S machine=m slot=0 errors=0"]
+  })
+}
