@@ -61,6 +61,13 @@ fn respond(text: Str) -> Text? {
     saved_state.Database.change never returned _
   }
 
+  // A machine is told to retry only if the latest look on disk didn't find its report.
+  claim if result is some(reply) and reply.starts_with("RETRY") {
+    any report.parse(given) returned parsed {
+      given == text and last State.has_recorded(_, parsed.id) returned false
+    }
+  }
+
   received = report.parse(text) catch e {
     return match e {
       :not_a_report => none

@@ -5,7 +5,7 @@ import sha256
 import tasks
 import server/rules
 import server/scenarios {
-  checkpoint, close, move_clock, power_loss, run_command, send_sigterm, set_disk_fault, start,
+  checkpoint, close, kill, move_clock, power_loss, run_command, send_sigterm, set_disk_fault, start,
   udp_connect_to, wait, write_bytes,
 }
 import ./answers
@@ -531,5 +531,45 @@ test "while the disk fails, a repeat gets OK even just after new reports" {
     replies = simulate(only: [], () => tasks.map_index(5, i => tell(texts[i], "socket-{i}")))
     expect replies == ["RETRY w b 1", "RETRY w b 2", "RETRY w b 3", "RETRY w b 1", "OK m b 1"]
     expect ask("MODULES") == ["OK 1", "S machine=m slot=0 errors=0"]
+  })
+}
+
+// Each report has a module of its own, so MODULES shows which of them were saved.
+test "however the disk fails, a saved report's copies all get OK, and no other's do" (seed: u64) {
+  var rng = random.new(seed), acknowledged = Set<Int>()
+  with_server(() => {
+    for round in 1..=4 {
+      set_disk_fault(
+        match rng.below(5) {
+          0 => :ok
+          1 => :full
+          2 => :error
+          else => :error_after(1 + rng.below(2))
+        },
+        optional: true,
+      )
+      numbers = List.filled_by(8, _ => rng.below(3 * round))
+      replies = simulate(only: [], () => {
+        tasks.map_index(8, i => {
+          tell("HOLDS m b {numbers[i]} 1700000000 {numbers[i]} S{numbers[i]}", "socket-{i}")
+        })
+      })
+
+      acknowledged.extend(numbers.filter(n => replies.has("OK m b {n}")))
+      expect replies
+        == numbers.map(n => "{if acknowledged.has(n) { "OK" } else { "RETRY" }} m b {n}")
+
+      // A kill leaves what wasn't synced for the next run to find.
+      set_disk_fault(:ok)
+      if rng.below(2) == 0 {
+        kill()
+        start([])
+      }
+    }
+
+    power_loss()
+    start([])
+    modules = ask("MODULES")
+    for n in acknowledged { expect modules.has("S{n} machine=m slot={n} errors=0") }
   })
 }
