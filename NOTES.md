@@ -17,6 +17,7 @@
 11. A row with fewer than 3 points never fails unless a neighbor has 3 or more.
 12. An error at a new address never calls off a trip for a bank or a column, unless it makes a row fail.
 13. A column never fails unless 5 of its points first appeared within 90 days.
+14. No copy of a report gets `OK` before that report is on disk.
 
 ## Other rules
 - The budget is for each module. PAGES gives what's left to do, so a list replaces the earlier ones only for a machine that sends neither RETIRED nor STUCK.

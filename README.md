@@ -61,7 +61,7 @@ A datagram has at most 512 bytes: the HMAC-SHA-256 of its text under REPORT_KEY,
 - RETIRED says that the machine has taken a page out of use, and STUCK that it tried and couldn't. `page` is from 0 to 8,388,607, and needn't have had errors. Both count as a HOLDS for MODULES and HISTORY.
 - A machine has to report its retired and stuck pages again, for all of its modules, whenever it picks a new `boot`, since those of an earlier `boot` no longer count.
 
-The reply is signed in the same way. `OK id` means that the report is on disk. After `RETRY id` or silence, send it again, since a repeat is counted once. A datagram without a good signature, verb and id gets no reply.
+The reply is signed in the same way. `OK id` means that the report is on disk. After `RETRY id` or silence, send it again, since a repeat is counted once. A repeat of an acknowledged report gets `OK` even while the disk's writes or syncs are failing. A datagram without a good signature, verb and id gets no reply.
 
 `REFUSED id why` means give that report up. It has changed nothing, and hasn't used up its id. The first of these that applies is the reply:
 

@@ -49,10 +49,13 @@ fn handle_datagram(socket: net.Socket, signer: Signer, datagram: Datagram) {
 
 // Only reports get a reply, since two servers that answered each other's replies would never stop.
 fn respond(text: Str) -> Text? {
-  // OK means that this very report was recorded. A change returns only once it's on disk.
+  // OK means that this very report was recorded, or that its id was found on disk. A change returns
+  // only once it's on disk.
   claim if result is some(reply) and reply.starts_with("OK") {
-    saved_state.Database.change returned _ and any report.parse(given) returned parsed {
-      given == text and State.record(_, parsed) returned _
+    any report.parse(given) returned parsed {
+      given == text
+        and ((saved_state.Database.change returned _ and State.record(_, parsed) returned _)
+          or is_on_disk(parsed.id) returned true)
     }
   }
 
@@ -64,7 +67,7 @@ fn respond(text: Str) -> Text? {
   // A machine is told to retry only if the latest look on disk didn't find its report.
   claim if result is some(reply) and reply.starts_with("RETRY") {
     any report.parse(given) returned parsed {
-      given == text and last State.has_recorded(_, parsed.id) returned false
+      given == text and last is_on_disk(parsed.id) returned false
     }
   }
 
@@ -77,22 +80,28 @@ fn respond(text: Str) -> Text? {
 
   id = id_text(received.id)
 
-  // A repeat is never refused, even if our clock has been set back, since it has been counted.
-  if doubt_about(received, Clock.now()) is some(doubt)
-      and not database.state().has_recorded(received.id) {
-    return "REFUSED {id} {doubt.name}"
-  }
+  // A repeat has been counted, so it gets OK even if our clock has been set back or the disk fails.
+  if is_on_disk(received.id) { return "OK {id}" }
+  if doubt_about(received, Clock.now()) is some(doubt) { return "REFUSED {id} {doubt.name}" }
 
   database.change(rules.no_caller(), (state, _) => state.record(received)) catch e {
     match e {
       ModuleFull(_) => return "REFUSED {id} full"
       TooManyPages(_) => return "REFUSED {id} limit"
       // The store logs why it can't save. A line for each report would flood the log in a storm.
-      error.Error(_) => return "RETRY {id}"
+      // Another copy may have been saved while this one waited.
+      error.Error(_) => if not is_on_disk(received.id) { return "RETRY {id}" }
     }
   }
 
   "OK {id}"
+}
+
+// The store's state has only what has been synced, and none of the changes that are under way.
+fn is_on_disk(id: ReportId) -> Bool {
+  claim any saved_state.Database<State>.state returned saved { result == saved.has_recorded(id) }
+
+  database.state().has_recorded(id)
 }
 
 fn doubt_about(received: Report, now: Moment) -> Doubt? {

@@ -22,11 +22,10 @@ claim before report.parse(text) inside intake.handle_datagram {
   last signing.Signer.verify returned some(signed) and signed == text
 }
 
-// No new report is recorded from a clock that was never set, or under a serial that any unlabeled
+// No report is recorded from a clock that was never set, or under a serial that any unlabeled
 // module might give. 1,577,836,800 is the start of 2020.
 claim before state.State.record(_, received) inside intake.respond {
-  (received.time.seconds() >= 1_577_836_800 and not received.has_placeholder())
-    or state.State.has_recorded(_, received.id) returned true
+  received.time.seconds() >= 1_577_836_800 and not received.has_placeholder()
 }
 
 // A question is answered only on a connection whose token has been accepted.

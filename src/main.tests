@@ -573,3 +573,20 @@ test "however the disk fails, a saved report's copies all get OK, and no other's
     for n in acknowledged { expect modules.has("S{n} machine=m slot={n} errors=0") }
   })
 }
+
+test "what a failed sync left behind isn't taken for a saved report after a restart" {
+  text = "HOLDS m b 1 1700000000 0 S"
+  with_server(() => {
+    set_disk_fault(:error)
+    expect tell(text) == "RETRY m b 1"
+
+    kill()
+    set_disk_fault(:ok)
+    start([])
+    expect tell(text) == "OK m b 1"
+
+    power_loss()
+    start([])
+    expect ask("MODULES") == ["OK 1", "S machine=m slot=0 errors=0"]
+  })
+}

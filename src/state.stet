@@ -156,7 +156,11 @@ fn State.count_error(edit self, serial: Serial, error: CorrectedError, time: Mom
   @tallies.put((serial, error.address), tally)
 }
 
-pub fn State.has_recorded(self, id: ReportId) -> Bool { @receipts.has(id) }
+pub fn State.has_recorded(self, id: ReportId) -> Bool {
+  claim if @receipts.is_valid() { result == @receipts.covers(id) }
+
+  @receipts.has(id)
+}
 
 pub fn State.is_full(self, serial: Serial) -> Bool {
   claim result == (@address_count(serial) >= 100_000)
