@@ -58,6 +58,7 @@ A datagram has at most 512 bytes: the HMAC-SHA-256 of its text under REPORT_KEY,
 - A serial that's all zeros, or all letters F in either case, is a placeholder and is refused. The machine must then send a unique label for that module instead. Modules that share any other serial are pooled as one.
 - `suppressed` is how many of the module's errors went unreported since its last report, up to 4,294,967,295.
 - A machine sends HOLDS or EMPTY for each slot whenever it picks a new `boot`. That's how the collector learns that a quiet module has moved, or that a bad one is gone.
+- **A machine also sends a fresh HOLDS or EMPTY for each slot every ten minutes,** with its next sequence number and the present time. If its clock was set back across a reboot, the collector can't tell the new boot's reports from late ones. A slot's answers can then be stale until such a report is dated after the old boot's last: they may name the old module, or take pages for retired that are back in use.
 - RETIRED says that the machine has taken a page out of use, and STUCK that it tried and couldn't. `page` is from 0 to 8,388,607, and needn't have had errors. Both count as a HOLDS for MODULES and HISTORY.
 - A machine has to report its retired and stuck pages again, for all of its modules, whenever it picks a new `boot`, since those of an earlier `boot` no longer count.
 

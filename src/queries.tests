@@ -646,3 +646,17 @@ test "a late error can complete a column's 90 days, and its noisy pages stay lis
     "strays addresses=0 reported=0 suppressed=0",
   ]
 }
+
+// ## A clock that is set back
+
+test "after a clock is set back, the old boot's pages stay retired until a later HOLDS" {
+  var state = state_with(bad_row)
+  state.hear(["RETIRED m b 4 T+240 0 S 6402", "RETIRED m b 5 T+240 0 S 6403"])
+  state.hear(["HOLDS m c 1 T+120 0 S"])
+  expect pages_of_s(state, 64) == ""
+
+  state.hear(["HOLDS m c 2 T+720 0 S"])
+  expect pages_of_s(state, 64) == "6402,6403"
+  expect ask(state, "REPAIRS S") == ["OK 0"]
+  expect ask(state, "HISTORY S")[0] == "OK 1"
+}
