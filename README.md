@@ -6,16 +6,17 @@ A collector of corrected memory errors. Machines report errors over UDP, and the
 `stet build` writes the program to tmp/main. Then, in bash:
 
     export REPORT_KEY=$(openssl rand -hex 16) TOKEN=$(openssl rand -hex 16)
-    TOKENS=ann:$TOKEN tmp/main --reports 127.0.0.1:9700 --listen 127.0.0.1:9701 &
+    DATA=$(mktemp -d) TOKENS=ann:$TOKEN tmp/main --reports 127.0.0.1:9700 --listen 127.0.0.1:9701 &
     sleep 1
 
     report() {
       signature=$(printf %s "$*" | openssl dgst -sha256 -hmac "$REPORT_KEY" -r | cut -c-64)
       printf %s "$signature $*" > /dev/udp/127.0.0.1/9700
     }
-    report ERROR east boot1 1 1700000000 0 SN42 1 2 3 0
-    report ERROR east boot1 2 1700000060 0 SN42 9 777 5 0
-    report ERROR west boot1 1 1700090000 7 SN42 1 2 600 250
+    east_boot=$(openssl rand -hex 8) west_boot=$(openssl rand -hex 8)
+    report ERROR east $east_boot 1 1700000000 0 SN42 1 2 3 0
+    report ERROR east $east_boot 2 1700000060 0 SN42 9 777 5 0
+    report ERROR west $west_boot 1 1700090000 7 SN42 1 2 600 250
     sleep 1
 
     exec 3<> /dev/tcp/127.0.0.1/9701
@@ -53,6 +54,7 @@ A datagram has at most 512 bytes: the HMAC-SHA-256 of its text under REPORT_KEY,
 
 - `machine`, `boot` and `serial` have 1 to 64 letters, digits, `-`, `_` or `.`. `time` is in Unix seconds, and `slot` is from 0 to 255.
 - `machine boot sequence` is the report's id. A machine picks a new `boot` whenever its reporter starts, and whenever a module is put in while its reporter is running. It numbers its reports consecutively from there.
+- **A `boot` is never used twice, so draw it at random,** as `openssl rand -hex 8` does. A counter or a clock can be reset. A report under an id that's been used is taken for a repeat, whatever it says, so it's acknowledged with `OK` and dropped.
 - A machine has to set its clock before it reports, since the reports' times decide where modules are. A report dated before 1577836800, the start of 2020, is refused as `past`, and the machine should then set its clock and report afresh. A clock that's slow but past that date is believed.
 - The collector's own clock must be right. While it's over five minutes slow, every fresh report is refused as from the future, and is lost.
 - A serial that's all zeros, or all letters F in either case, is a placeholder and is refused. The machine must then send a unique label for that module instead. Modules that share any other serial are pooled as one.

@@ -590,3 +590,14 @@ test "what a failed sync left behind isn't taken for a saved report after a rest
     expect ask("MODULES") == ["OK 1", "S machine=m slot=0 errors=0"]
   })
 }
+
+test "a report under a reused boot is acknowledged and dropped, and one under a fresh boot counts" {
+  with_server(() => {
+    expect tell("HOLDS m b 1 1700000000 0 OLD") == "OK m b 1"
+    expect tell("HOLDS m b 1 1700009000 0 NEW") == "OK m b 1"
+    expect ask("MODULES") == ["OK 1", "OLD machine=m slot=0 errors=0"]
+
+    expect tell("HOLDS m 5f3a9c0e71d24b86 1 1700009000 0 NEW") == "OK m 5f3a9c0e71d24b86 1"
+    expect ask("MODULES") == ["OK 2", "NEW machine=m slot=0 errors=0", "OLD removed errors=0"]
+  })
+}
