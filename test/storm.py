@@ -27,7 +27,7 @@ def start():
     return server
 
 
-def tell(bodies, boot, kind="ERROR", seconds=REPORTED_AT, first=0):
+def tell(bodies, boot, kind="ERROR", seconds=REPORTED_AT, first=0, step=0):
     """Sends each report until it's acknowledged or refused, and returns the replies in order."""
     unsent, waiting, replies = enumerate(bodies, first), {}, {}
     deadline = time.monotonic() + 300
@@ -37,7 +37,7 @@ def tell(bodies, boot, kind="ERROR", seconds=REPORTED_AT, first=0):
         while len(replies) < len(bodies):
             assert time.monotonic() < deadline, "the collector stopped acknowledging reports"
             for sequence, body in itertools.islice(unsent, WINDOW - len(waiting)):
-                text = f"{kind} dish {boot} {sequence} {seconds} {body}".encode()
+                text = f"{kind} dish {boot} {sequence} {seconds + step * sequence} {body}".encode()
                 waiting[sequence] = hmac.digest(KEY.encode(), text, "sha256").hex().encode() + b" " + text
                 udp.send(waiting[sequence])
             try:
@@ -155,6 +155,25 @@ def check_spreading_rows():
     assert ask("TRIPS 80000")[-1] == f"{wide} reason=full"
 
 
+def check_slow_columns():
+    # An error every 15 minutes gives each bank 3 a day, and each column one every 167 days.
+    errors = [f"5 YEARS {i % 32} {i // 32} {i // 32 % 500} 0" for i in range(MAX_ADDRESSES)]
+    assert tell(errors, "ninth", seconds=1_600_000_000, step=900) == ["OK"] * MAX_ADDRESSES
+
+    assert ask("FAULTS YEARS") == ["strays addresses=100000 reported=100000 suppressed=0"]
+    assert ask("TRIPS 64")[-1] == "YEARS machine=dish slot=5 reason=full"
+
+
+def check_almost_a_bank():
+    # Every week of the bank has 31 points, so the search for a bad one goes through them all.
+    errors = [f"6 ZONE 0 {row} {row % 31} 0" for row in range(MAX_ADDRESSES)]
+    assert tell(errors, "tenth", step=1) == ["OK"] * MAX_ADDRESSES
+
+    zone = "ZONE machine=dish slot=6"
+    assert [line.split()[0] for line in ask("FAULTS ZONE")] == ["column"] * 31 + ["strays"]
+    assert ask("TRIPS 64")[-1] == f"{zone} reason=column"
+
+
 def main():
     server = start()
     try:
@@ -174,6 +193,8 @@ def main():
         check_page_limit()
         check_half_retired_rows()
         check_spreading_rows()
+        check_slow_columns()
+        check_almost_a_bank()
         server.terminate()
         assert server.wait(20) == 0
     finally:
