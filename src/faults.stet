@@ -175,6 +175,29 @@ spec fn Diagnosis.has_failing_banks(self, spots: [Spot]) -> Bool {
   }
 }
 
+// The column or the bank is a fault, or else lies in a bank that is.
+spec fn Diagnosis.has_fault_over(self, region: Region) -> Bool {
+  any fault in @faults {
+    fault.region == region or (region is :column(bank, _) and fault.region == :bank(bank))
+  }
+}
+
+// A burst outside the failing rows makes its column a fault, unless the whole bank is one.
+spec fn Diagnosis.has_failing_columns(self, spots: [Spot]) -> Bool {
+  every bank: Bank, column: Column, burst: List<Spot> {
+    if is_burst(:column, burst) and is_outside_rows(:column(bank, column), burst, spots) {
+      @has_fault_over(:column(bank, column))
+    }
+  }
+}
+
+// They're among these errors and in this region, and none is in a failing row.
+spec fn is_outside_rows(region: Region, inside: [Spot], spots: [Spot]) -> Bool {
+  every spot in inside {
+    spots.has(spot) and region.contains(spot.address) and not is_failing_line(row_of(spot), spots)
+  }
+}
+
 spec fn has_no_failing_column(spots: [Spot]) -> Bool {
   every spot in spots { not is_failing_line(column_of(spot), spots) }
 }
@@ -228,7 +251,13 @@ pub fn diagnose(spots: [Spot]) -> Diagnosis {
   // Nor is a failing row, bank or column.
   claim result.has_failing_rows(spots)
   claim result.has_failing_banks(spots)
+  claim result.has_failing_columns(spots)
   claim has_no_failing_column(result.strays)
+
+  // A failing row's errors are no evidence for a bank or a column.
+  claim every fault in result.faults {
+    if fault.region.is_wide() { is_outside_rows(fault.region, fault.spots, spots) }
+  }
 
   // No fault is split over two lines of an answer.
   claim result.faults.all_distinct(fault => fault.region)
@@ -253,6 +282,24 @@ pub fn diagnose(spots: [Spot]) -> Diagnosis {
 
     invariant if done > Int(Kind.bank) { diagnosis.has_failing_banks(spots) }
 
+    // Columns get every error that the rows and banks left.
+    invariant if done == Int(Kind.column) {
+      every spot in spots {
+        diagnosis.strays.has(spot)
+          or is_failing_line(row_of(spot), spots)
+          or any fault in diagnosis.faults { fault.region == :bank(spot.address.bank) }
+      }
+    }
+
+    invariant if done > Int(Kind.column) { diagnosis.has_failing_columns(spots) }
+    invariant every spot in diagnosis.strays {
+      spots.has(spot) and if done > 0 { not is_failing_line(row_of(spot), spots) }
+    }
+
+    invariant every fault in diagnosis.faults {
+      if fault.region.is_wide() { is_outside_rows(fault.region, fault.spots, spots) }
+    }
+
     // Rows come first and leave no stray behind, so no later fault has an error in one.
     invariant diagnosis.has_no_stray_in_fault()
     invariant if done == 0 { diagnosis.faults.is_empty() }
@@ -264,6 +311,17 @@ pub fn diagnose(spots: [Spot]) -> Diagnosis {
 
     spec before = diagnosis.strays
     diagnosis.find_faults(kind)
+    prove every bank: Bank, column: Column, burst: List<Spot> {
+      if is_burst(:column, burst)
+          and (every spot in burst {
+            before.has(spot) and column_of(spot) == :column(bank, column)
+          }) {
+        is_failing_line(:column(bank, column), before) and burst.size > 0 and before.has(burst[0])
+      }
+    } by {
+      burst_fails_column(bank, column, burst, before)
+    }
+
     prove every spot in diagnosis.strays {
       if is_failing_line(column_of(spot), diagnosis.strays) {
         is_failing_line(column_of(spot), before)
@@ -274,6 +332,21 @@ pub fn diagnose(spots: [Spot]) -> Diagnosis {
   }
 
   diagnosis
+}
+
+// An error at a new address never calls off a bank or a column, unless it makes a row fail. The
+// same goes for any number of them. At most, a column becomes part of a failing bank.
+pub proof fn new_addresses_call_off_no_trip(spots: [Spot], more: [Spot]) {
+  require every spot in spots { more.has(spot) }
+  require every spot in spots {
+    if is_failing_line(row_of(spot), more) { is_failing_line(row_of(spot), spots) }
+  }
+
+  claim every fault in diagnose(spots).faults {
+    if fault.region.is_wide() { diagnose(more).has_fault_over(fault.region) }
+  } by {
+    evidence_is_found_again(fault, more, diagnose(more))
+  }
 }
 
 // Makes a fault of each group of strays that shows a region of this kind to be failing.
@@ -303,7 +376,10 @@ fn Diagnosis.find_faults(edit self, kind: Kind) {
     (old @strays).has(spot) and not is_failing_line(kind.region_at(spot.address), old @strays)
   }
 
-  claim are_among(@strays, old @strays)
+  // An error leaves the strays only for the fault that's around it.
+  claim every spot in old @strays {
+    @strays.has(spot) or any fault in @faults { fault.region == kind.region_at(spot.address) }
+  }
 
   // Rows take only their own errors, and a burst among the rest makes a bank.
   claim if kind is :row {
@@ -354,9 +430,8 @@ fn Diagnosis.find_faults(edit self, kind: Kind) {
         == (old self).times_placed(spot)
     }
 
-    // The strays come from the suspects that have been judged.
-    invariant every spot: Spot {
-      times_in(@strays, spot) <= suspects[..at].sum(done => times_in(done.spots, spot))
+    invariant every done in suspects[..at], spot in done.spots {
+      @strays.has(spot) or @faults.has(done)
     }
 
     // No fault is withdrawn.
@@ -523,12 +598,37 @@ fn points(spot: Spot) -> Int {
 // counts, which keeps one bad column from passing for a bank. So a line gives a point if it has any
 // address, and a second if it has one from a storm.
 fn has_bad_window(spots: [Spot], threshold: Int, window: Duration, line: fn(Spot) -> Int) -> Bool {
+  require threshold > 0, window >= 0s
+  claim result == any burst: List<Spot> { fills_window(burst, spots, threshold, window, line) }
+
+  by_age = spots.sorted_by(spot => spot.tally.first_seen)
+  prove is_oldest_first(by_age)
+
   // These stay short, since the loop ends once they have enough points.
   var seen = List<Spot>(), in_storm = List<Spot>()
-  for first in reverse spots.sorted_by(spot => spot.tally.first_seen) {
+  for at, first in reverse by_age {
+    invariant has_lines_of_first_window(seen, by_age[at..], 1, window, line)
+    invariant has_lines_of_first_window(in_storm, by_age[at..], 2, window, line)
+    invariant every burst: List<Spot> {
+      not fills_window(burst, by_age[at..], threshold, window, line)
+    }
+
+    prove by_age[at..] == [first] + by_age[at + 1..]
+    prove is_oldest_first(by_age[at..])
     begin_window_at(first, edit seen, 1, window, line)
     begin_window_at(first, edit in_storm, 2, window, line)
-    if seen.size + in_storm.size >= threshold { return true }
+    prove has_lines_of_first_window(seen, by_age[at..], 1, window, line)
+    prove has_lines_of_first_window(in_storm, by_age[at..], 2, window, line)
+    if seen.size + in_storm.size >= threshold {
+      proof strong_window_has_burst(seen, in_storm, by_age[at..], spots, threshold, window, line)
+      return true
+    }
+
+    prove every burst: List<Spot> {
+      not fills_window(burst, by_age[at..], threshold, window, line)
+    } by {
+      weak_window_begins_no_burst(burst, seen, in_storm, by_age[at..], threshold, window, line)
+    }
   }
 
   false
@@ -543,6 +643,15 @@ fn begin_window_at(
   window: Duration,
   line: fn(Spot) -> Int,
 ) {
+  claim every by_age: List<Spot> {
+    if window >= 0s
+        and by_age.first() == first
+        and is_oldest_first(by_age)
+        and has_lines_of_first_window(old kept, by_age[1..], min_points, window, line) {
+      has_lines_of_first_window(kept, by_age, min_points, window, line)
+    }
+  }
+
   counts = points(first) >= min_points
   kept.retain(later => {
     later.tally.first_seen - first.tally.first_seen <= window

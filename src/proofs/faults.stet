@@ -5,24 +5,157 @@ spec fn Diagnosis.has_no_stray_in_fault(self) -> Bool {
   every fault in @faults, spot in @strays { not fault.region.contains(spot.address) }
 }
 
-spec fn are_among(fewer: [Spot], more: [Spot]) -> Bool {
-  every spot: Spot { times_in(fewer, spot) <= times_in(more, spot) }
-}
-
-proof fn more_errors_are_worth_more(region: Region, fewer: [Spot], more: [Spot]) {
-  require are_among(fewer, more)
-  claim spots_in(region, fewer).sum(worth) <= spots_in(region, more).sum(worth)
-
-  last = fewer.last() else return
-  prove times_in(fewer, last) >= 1
-  at = more.find(last) else return
-  more_errors_are_worth_more(region, fewer[..fewer.size - 1], more.without(at))
-}
-
 // So a column that wasn't failing still isn't, once its cells have been taken out.
 proof fn more_errors_fail_too(region: Region, fewer: [Spot], more: [Spot]) {
-  require region is :column(_, _), are_among(fewer, more), every spot in fewer { more.has(spot) }
+  require region is :column(_, _), every spot in fewer { more.has(spot) }
   claim if is_failing_line(region, fewer) { is_failing_line(region, more) }
 
-  more_errors_are_worth_more(region, fewer, more)
+  prove every spot in spots_in(region, fewer) { spots_in(region, more).has(spot) }
+  prove not has_bad_neighbor(region, fewer)
+  prove if is_spread(spots_in(region, fewer)) { is_spread(spots_in(region, more)) }
+  prove if has_burst(:column, spots_in(region, fewer)) {
+    has_burst(:column, spots_in(region, more))
+  }
+}
+
+proof fn burst_fails_column(bank: Bank, column: Column, burst: [Spot], spots: [Spot]) {
+  require is_burst(:column, burst)
+  require every spot in burst { spots.has(spot) and column_of(spot) == :column(bank, column) }
+  claim burst.size >= 2 and is_failing_line(:column(bank, column), spots)
+
+  inside = spots_in(:column(bank, column), spots)
+  prove burst.size >= 2
+  prove every spot in burst { inside.has(spot) }
+  prove inside.has(burst[0]) and inside.has(burst[1]) and burst[0].address != burst[1].address
+}
+
+// The burst that made a bank or a column fail does so among any errors whose rows leave it whole.
+proof fn evidence_is_found_again(fault: Fault, spots: [Spot], diagnosis: Diagnosis) {
+  require diagnosis.has_failing_banks(spots), diagnosis.has_failing_columns(spots)
+  claim if has_burst(fault.region.kind(), fault.spots)
+      and is_outside_rows(fault.region, fault.spots, spots) {
+    diagnosis.has_fault_over(fault.region)
+  }
+
+  prove every burst: List<Spot> {
+    if is_burst(fault.region.kind(), burst)
+        and (every spot in burst { fault.spots.has(spot) })
+        and is_outside_rows(fault.region, fault.spots, spots) {
+      diagnosis.has_fault_over(fault.region)
+    }
+  } by {
+    prove is_outside_rows(fault.region, burst, spots)
+    prove if fault.region is :bank(bank) { is_burst_in(bank, burst, spots) }
+  }
+}
+
+// Some of the errors, in different lines, that have enough points and appeared within the window.
+spec fn fills_window(
+  burst: [Spot],
+  spots: [Spot],
+  threshold: Int,
+  window: Duration,
+  line: fn(Spot) -> Int,
+) -> Bool {
+  burst.sum(worth) >= threshold
+    and burst.all_distinct(line)
+    and appeared_within(window, burst)
+    and every spot in burst { spots.has(spot) }
+}
+
+spec fn is_oldest_first(spots: [Spot]) -> Bool {
+  every i in 0..spots.size, j in i..spots.size {
+    spots[i].tally.first_seen <= spots[j].tally.first_seen
+  }
+}
+
+// Of the first window's addresses that have `min_points`, `kept` has the earliest in each line.
+spec fn has_lines_of_first_window(
+  kept: [Spot],
+  by_age: [Spot],
+  min_points: Int,
+  window: Duration,
+  line: fn(Spot) -> Int,
+) -> Bool {
+  kept.all_distinct(line)
+    and (every spot in kept {
+      by_age.has(spot)
+        and worth(spot) >= min_points
+        and spot.tally.first_seen - by_age[0].tally.first_seen <= window
+    })
+    and every spot in by_age {
+      if worth(spot) >= min_points
+          and spot.tally.first_seen - by_age[0].tally.first_seen <= window {
+        any counted in kept {
+          line(counted) == line(spot) and counted.tally.first_seen <= spot.tally.first_seen
+        }
+      }
+    }
+}
+
+// A burst that had the oldest address would lie in the first window, which has too few points.
+proof fn weak_window_begins_no_burst(
+  burst: [Spot],
+  seen: [Spot],
+  in_storm: [Spot],
+  by_age: [Spot],
+  threshold: Int,
+  window: Duration,
+  line: fn(Spot) -> Int,
+) {
+  require by_age.size > 0, seen.size + in_storm.size < threshold
+  require has_lines_of_first_window(seen, by_age, 1, window, line)
+  require has_lines_of_first_window(in_storm, by_age, 2, window, line)
+  claim if fills_window(burst, by_age, threshold, window, line) {
+    fills_window(burst, by_age[1..], threshold, window, line)
+  }
+
+  if fills_window(burst, by_age, threshold, window, line) and burst.has(by_age[0]) {
+    doubled = burst.filter(spot => worth(spot) == 2)
+    prove burst.sum(worth) == burst.size + doubled.size
+    pigeonhole(burst, line, seen.map(line))
+    pigeonhole(doubled, line, in_storm.map(line))
+  }
+}
+
+// One address for each line, from a storm if it has one.
+spec fn best_of_lines(seen: [Spot], in_storm: [Spot], line: fn(Spot) -> Int) -> [Spot] {
+  in_storm + seen.filter(spot => not in_storm.map(line).has(line(spot)))
+}
+
+proof fn best_of_lines_has_their_points(seen: [Spot], in_storm: [Spot], line: fn(Spot) -> Int) {
+  require seen.all_distinct(line), in_storm.all_distinct(line)
+  require every spot in in_storm { worth(spot) == 2 }
+  claim best_of_lines(seen, in_storm, line).sum(worth) >= seen.size + in_storm.size
+  claim best_of_lines(seen, in_storm, line).all_distinct(line)
+
+  stormy = in_storm.map(line)
+  shared = seen.filter(spot => stormy.has(line(spot)))
+  rest = seen.filter(spot => not stormy.has(line(spot)))
+  pigeonhole(shared, line, stormy)
+  prove shared.size + rest.size == seen.size
+  prove in_storm.sum(worth) == 2 * in_storm.size
+  prove rest.sum(worth) >= rest.size
+}
+
+proof fn strong_window_has_burst(
+  seen: [Spot],
+  in_storm: [Spot],
+  by_age: [Spot],
+  spots: [Spot],
+  threshold: Int,
+  window: Duration,
+  line: fn(Spot) -> Int,
+) {
+  require by_age.size > 0, is_oldest_first(by_age), every spot in by_age { spots.has(spot) }
+  require seen.size + in_storm.size >= threshold
+  require has_lines_of_first_window(seen, by_age, 1, window, line)
+  require has_lines_of_first_window(in_storm, by_age, 2, window, line)
+  require spots.size <= 1 << 48
+  claim any burst: List<Spot> { fills_window(burst, spots, threshold, window, line) }
+
+  best = best_of_lines(seen, in_storm, line)
+  best_of_lines_has_their_points(seen, in_storm, line)
+  pigeonhole(best, line, spots.map(line))
+  prove fills_window(best, spots, threshold, window, line)
 }
