@@ -296,15 +296,10 @@ pub fn diagnose(spots: [Spot]) -> Diagnosis {
       spots.has(spot) and if done > 0 { not is_failing_line(row_of(spot), spots) }
     }
 
-    invariant every fault in diagnosis.faults {
-      if fault.region.is_wide() { is_outside_rows(fault.region, fault.spots, spots) }
-    }
-
     // Rows come first and leave no stray behind, so no later fault has an error in one.
     invariant diagnosis.has_no_stray_in_fault()
     invariant if done == 0 { diagnosis.faults.is_empty() }
     invariant has_no_cell_in_row(diagnosis.faults)  // So a cell never shares a row's pages.
-    invariant has_no_wide_fault_in_row(diagnosis.faults)
 
     // The kinds after columns only take strays away, which can't make a column fail.
     invariant if done > Int(Kind.column) { has_no_failing_column(diagnosis.strays) }
@@ -602,7 +597,6 @@ fn has_bad_window(spots: [Spot], threshold: Int, window: Duration, line: fn(Spot
   claim result == any burst: List<Spot> { fills_window(burst, spots, threshold, window, line) }
 
   by_age = spots.sorted_by(spot => spot.tally.first_seen)
-  prove is_oldest_first(by_age)
 
   // These stay short, since the loop ends once they have enough points.
   var seen = List<Spot>(), in_storm = List<Spot>()
@@ -613,12 +607,9 @@ fn has_bad_window(spots: [Spot], threshold: Int, window: Duration, line: fn(Spot
       not fills_window(burst, by_age[at..], threshold, window, line)
     }
 
-    prove by_age[at..] == [first] + by_age[at + 1..]
     prove is_oldest_first(by_age[at..])
     begin_window_at(first, edit seen, 1, window, line)
     begin_window_at(first, edit in_storm, 2, window, line)
-    prove has_lines_of_first_window(seen, by_age[at..], 1, window, line)
-    prove has_lines_of_first_window(in_storm, by_age[at..], 2, window, line)
     if seen.size + in_storm.size >= threshold {
       proof strong_window_has_burst(seen, in_storm, by_age[at..], spots, threshold, window, line)
       return true

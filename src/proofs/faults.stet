@@ -11,8 +11,6 @@ proof fn more_errors_fail_too(region: Region, fewer: [Spot], more: [Spot]) {
   claim if is_failing_line(region, fewer) { is_failing_line(region, more) }
 
   prove every spot in spots_in(region, fewer) { spots_in(region, more).has(spot) }
-  prove not has_bad_neighbor(region, fewer)
-  prove if is_spread(spots_in(region, fewer)) { is_spread(spots_in(region, more)) }
   prove if has_burst(:column, spots_in(region, fewer)) {
     has_burst(:column, spots_in(region, more))
   }
@@ -24,7 +22,6 @@ proof fn burst_fails_column(bank: Bank, column: Column, burst: [Spot], spots: [S
   claim burst.size >= 2 and is_failing_line(:column(bank, column), spots)
 
   inside = spots_in(:column(bank, column), spots)
-  prove burst.size >= 2
   prove every spot in burst { inside.has(spot) }
   prove inside.has(burst[0]) and inside.has(burst[1]) and burst[0].address != burst[1].address
 }
@@ -112,6 +109,8 @@ proof fn weak_window_begins_no_burst(
 
   if fills_window(burst, by_age, threshold, window, line) and burst.has(by_age[0]) {
     doubled = burst.filter(spot => worth(spot) == 2)
+
+    // Each address has a point for its line, and each from a storm has another.
     prove burst.sum(worth) == burst.size + doubled.size
     pigeonhole(burst, line, seen.map(line))
     pigeonhole(doubled, line, in_storm.map(line))
@@ -138,6 +137,7 @@ proof fn best_of_lines_has_their_points(seen: [Spot], in_storm: [Spot], line: fn
   prove rest.sum(worth) >= rest.size
 }
 
+// A window with enough points has a burst, which is the best address of each line.
 proof fn strong_window_has_burst(
   seen: [Spot],
   in_storm: [Spot],
