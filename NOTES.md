@@ -1,8 +1,5 @@
 # Notes
 
-## Open questions
-- Should a row fail if its only address was seen in a storm, and its neighbor has 3 points? That address is worth the 2 points that the ticket on spreading faults asks for, but SPEC.md says that errors at one address never count as a failing row. That's rule 1, and it's kept. So such an address stays a cell, or part of a column or a bank, and only its own page is faulty.
-
 ## Rules that must always hold
 1. Errors that are all at one address never count as a failing row, however often they repeat.
 2. Every error belongs to exactly one fault or to the strays.

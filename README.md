@@ -135,10 +135,11 @@ Proved about counting:
 - Its id is never forgotten, and no other id is mistaken for it.
 - Recording a repeat changes nothing. Recording refuses only a new error in a full module or a new page beyond the limit, and always refuses those.
 - An address's count never goes down, and the histories gain as many errors as the addresses do. Both are also checked at every save.
-- A reply says `OK` only after that very report was recorded or found to be a repeat, and the store has confirmed a write to disk. That the write includes the report is only tested.
+- A reply says `OK` only after that very report was recorded and the store has confirmed a write to disk, or after its id was found among those that the store says are on disk. That the write includes the report, and that those ids are really on disk, is only tested.
+- A reply says `RETRY` only if the report's id was looked for on disk and wasn't found. That a copy gets `OK` when its report was saved while it waited is only tested.
 - A datagram whose write to disk succeeded is never answered `REFUSED`. That a later copy of a counted report is never refused is only tested.
 - The checks for `past`, `future` and `serial` are exactly the table's. That a report which fails one gets that reply, in the table's order, is only tested.
-- A report that's dated before 2020, or has a placeholder, is never recorded unless it's taken for a repeat. Telling whether such a report is a repeat is only tested, and so is keeping out a report from the future.
+- A report that's dated before 2020, or has a placeholder, is never recorded. Keeping out a report from the future is only tested.
 
 Proved about where modules are:
 - Whatever order the recorded reports arrived in, a module is in a slot exactly when one of them puts it there, and no later one is about that module or that slot.
@@ -153,14 +154,14 @@ Proved about faults:
 - Each of a module's saved errors ends up in exactly one fault or in the strays.
 - A failing row or column has errors at two addresses or more, and a failing bank in two columns or more.
 - A fault's errors all lie within it, and no row, bank, column or cell is found twice.
-- Every fault has the points or the errors that the table asks for, and a bank's points appeared within 7 days. That a bank counts just one address in each column is only tested.
+- Every fault has the points or the errors that the table asks for. A column's 5 points first appeared within 90 days. A bank's 32 did within 7 days, at just one address in each column. None of those is in a failing row.
 - Every failing row is found, with all of its errors, including one that has two addresses and a neighbor with 3 points or more.
 - A row with 3 points or more fails whatever its neighbors have. One with fewer never fails unless a neighbor has 3 or more.
 - A noisy address is never a stray.
-- The strays hold no failing column. That a column with noisy addresses is found, and isn't taken for separate cells, is only tested.
-- A bank is found if 32 of its columns get new addresses within 7 days, outside failing rows, whatever other errors it has had. Finding one from fewer columns in a storm is only tested.
+- Every bank or column that has those points outside failing rows is found, whatever other errors it has had, unless it's a column in a failing bank. That it then takes all of its errors, whatever their dates, is only tested.
+- Errors at new addresses never call off a failing bank or column, unless they make a row fail. At most, a column becomes part of a failing bank.
 
-Proved about repairs, going by the faults that were found. Finding some columns and banks is only tested, so it isn't proved that every one of those gets its trip:
+Proved about repairs, going by those faults:
 - Pages and trips are only for installed modules, and name the slot that each is in.
 - Each listed page is faulty, and is neither retired nor stuck. A list never takes its module's retired pages past the budget. No page is listed twice, and a row's pages that are still needed are listed together or not at all.
 - When the remaining budget can pay for all the pages that an installed module still needs, every noisy address is in a listed, retired or stuck page, whatever fault it belongs to.
@@ -171,4 +172,4 @@ Proved about repairs, going by the faults that were found. Finding some columns 
 
 Proved about access: a datagram is read as a report only after its signature has been accepted, and a question is answered only after a token has been accepted on that connection. That wrong ones aren't accepted is only tested, and so is that a short token stops the collector from starting.
 
-Also only tested: parsing and printing, the limits on connections, and that acknowledged reports survive crashes and power failures. The lines of all seven answers are compared with a slow model (src/model.tests), after drawn reports for several modules and machines have been repeated, lost and shuffled. One such test runs the whole server, with many senders at once and power failures. test/storm.py fills one module with failing rows, another with a noisy bank, and a third with rows whose faults have spread, in the built program. It also reports 100,000 pages each of two modules.
+Also only tested: parsing and printing, the limits on connections, and that acknowledged reports survive crashes and power failures. The lines of all seven answers are compared with a slow model (src/model.tests), after drawn reports for several modules and machines have been repeated, lost and shuffled. One such test runs the whole server, with many senders at once and power failures. Another sends copies of old and new reports at once while the disk fails. test/storm.py fills five modules in the built program: with failing rows, a noisy bank, rows whose faults have spread, years of strays, and columns that are almost a bank. It also reports 100,000 pages each of two modules.

@@ -1,5 +1,7 @@
 # Reviews
 
+The ticket "Send us to the site for the right modules" has settled all that these two reviews raised. The second review's bug and the first's gap 3 are fixed. The first's gap 1 and the second's gap 2 became rules for machines in README.md. The other gaps, and the question about one address in a storm, stay as the program behaves.
+
 ## 2027-01-08, at 62f18a5
 **No bug found.** All of this was tried on the built program:
 
