@@ -61,12 +61,21 @@ fn tell(text: Str, socket: Str = "machine") -> Text {
   reply
 }
 
-// Signs in, asks a question, and returns the lines of the answer.
-fn ask(line: Str) -> List<Text> {
+fn log_in() {
   expect write_bytes("technician", "LOGIN {token}\n", 5s).bytes() == "OK 0\n"
-  reply = write_bytes("technician", "{line}\n", 5s).bytes().utf8_lossy()
+}
+
+// Returns the lines of the answer, and leaves the connection open.
+fn ask_logged_in(line: Str) -> List<Text> {
+  write_bytes("technician", "{line}\n", 5s).bytes().utf8_lossy().lines().map(each => "{each}")
+}
+
+// Asks a question on a connection of its own.
+fn ask(line: Str) -> List<Text> {
+  log_in()
+  lines = ask_logged_in(line)
   close("technician")
-  reply.lines().map(each => "{each}")
+  lines
 }
 
 test "acknowledged errors are added up by address, and survive a power failure" {
@@ -112,7 +121,7 @@ test "a line that isn't a question closes the connection" {
 
 test "a shutdown is clean, and doesn't wait for an idle technician" {
   with_server(() => {
-    expect write_bytes("technician", "LOGIN {token}\n", 5s).bytes() == "OK 0\n"
+    log_in()
     since = checkpoint()
     send_sigterm()
     expect since.exit_codes() == [0]
@@ -221,7 +230,7 @@ test "a stranger who keeps guessing is told nothing of the tokens or the modules
 
 test "a connection is closed after ten idle minutes" {
   with_server(() => {
-    expect write_bytes("technician", "LOGIN {token}\n", 5s).bytes() == "OK 0\n"
+    log_in()
     wait(10m - 10s)
     expect not write_bytes("technician", "", 1s).is_closed()
     wait(20s)
@@ -599,5 +608,77 @@ test "a report under a reused boot is acknowledged and dropped, and one under a 
 
     expect tell("HOLDS m 5f3a9c0e71d24b86 1 1700009000 0 NEW") == "OK m 5f3a9c0e71d24b86 1"
     expect ask("MODULES") == ["OK 2", "NEW machine=m slot=0 errors=0", "OLD removed errors=0"]
+  })
+}
+
+test "the collector doesn't start without a key of 16 bytes" {
+  scenarios.run(main, autostart: false, settings: flags, () => {
+    refused = checkpoint()
+    start(["TOKENS=ann:{token}"])
+    start(["REPORT_KEY=0123456789abcde"])
+    expect refused.exit_codes() == [2, 2]
+    expect refused.output() == ""
+
+    started = checkpoint()
+    start(["REPORT_KEY=0123456789abcdef"])
+    expect started.output() == "listening on 127.0.0.1:8090\n"
+    expect can_log_in(token)
+  })
+}
+
+test "a second collector on the same data exits with code 3, and the first carries on" {
+  with_server(() => {
+    expect tell("HOLDS m b 1 1700000000 0 S") == "OK m b 1"
+    expect run_command("--reports 127.0.0.1:8093 --listen 127.0.0.1:8092").exit_code == 3
+
+    expect tell("HOLDS m b 2 1700000000 1 W") == "OK m b 2"
+    expect ask("MODULES") == ["OK 2", "S machine=m slot=0 errors=0", "W machine=m slot=1 errors=0"]
+  })
+}
+
+test "a datagram and a question can each have 512 bytes, and a longer datagram is ignored" {
+  text = "HOLDS m b 1 1700000000 0 S"
+  signature_size = signed("").size
+  with_server(() => {
+    expect tell(text.pad_end(513 - signature_size)) == ""
+    expect ask("MODULES") == ["OK 0"]
+
+    expect tell(text.pad_end(512 - signature_size)) == "OK m b 1"
+    expect ask("MODULES".pad_end(512)) == ["OK 1", "S machine=m slot=0 errors=0"]
+  })
+}
+
+test "a connection outlasts an unknown module, and then sees later reports, however large" {
+  with_server(() => {
+    expect tell("HOLDS m b 1 1700000000 0 S") == "OK m b 1"
+    log_in()
+    expect ask_logged_in("FAULTS X") == ["ERR unknown-module"]
+
+    expect tell("ERROR m b 2 1700000000 0 S 0 1 1 4294967295") == "OK m b 2"
+    expect ask_logged_in("MODULES") == ["OK 1", "S machine=m slot=0 errors=4294967296"]
+    expect ask_logged_in("PAGES 1") == ["OK 1", "S machine=m slot=0 pages=64"]
+  })
+}
+
+test "a copy of a report from the future is counted once its date is within five minutes" {
+  with_server(() => {
+    text = "HOLDS m b 1 {Clock.now().seconds() + 303} 0 S"
+    expect tell(text) == "REFUSED m b 1 future"
+
+    wait(5s)
+    expect tell(text) == "OK m b 1"
+    expect ask("MODULES") == ["OK 1", "S machine=m slot=0 errors=0"]
+  })
+}
+
+test "a module that was replaced by an unlabeled one keeps its slot until that's reported empty" {
+  with_server(() => {
+    expect tell("ERROR m b 1 1700000000 0 S 0 1 1 1") == "OK m b 1"
+    expect tell("HOLDS m c 1 1700000100 0 0000") == "REFUSED m c 1 serial"
+    expect ask("PAGES 64") == ["OK 1", "S machine=m slot=0 pages=64"]
+
+    expect tell("EMPTY m c 1 1700000100 0") == "OK m c 1"
+    expect ask("PAGES 64") == ["OK 0"]
+    expect ask("MODULES") == ["OK 1", "S removed errors=2"]
   })
 }

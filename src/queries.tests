@@ -647,6 +647,36 @@ test "a late error can complete a column's 90 days, and its noisy pages stay lis
   ]
 }
 
+// One point in each of the columns from 1 to 32, which is just enough for a bank.
+fn bank_of_plain_errors(after: Duration) -> List<Text> {
+  List.filled_by(32, at => error_at("0 {10 * (at + 1)} {at + 1}", after))
+}
+
+test "a late error at a known address can move it out of a bank's week, and call off the trip" {
+  expect trip_to_s(state_after(bank_of_plain_errors(0s)), 64) == "bank"
+
+  state = state_after(bank_of_plain_errors(0s) + [error_at("0 10 1", -604_801s)])
+  expect (trip_to_s(state, 64), pages_of_s(state, 64)) == ("", "640")
+  expect ask(state, "FAULTS S") == [
+    "OK 2",
+    "cell bank=0 row=10 column=1 addresses=1 reported=2 suppressed=0",
+    "strays addresses=31 reported=31 suppressed=0",
+  ]
+}
+
+test "a bank that fails takes in a column that had failed long before" {
+  column = [1000, 2000, 3000, 4000, 5000].map(row => error_at("0 {row} 700"))
+  expect trip_to_s(state_after(column), 64) == "column"
+
+  state = state_after(column + bank_of_plain_errors(day * 400))
+  expect trip_to_s(state, 64) == "bank"
+  expect ask(state, "FAULTS S") == [
+    "OK 2",
+    "bank bank=0 addresses=37 reported=37 suppressed=0",
+    "strays addresses=0 reported=0 suppressed=0",
+  ]
+}
+
 // ## A clock that is set back
 
 test "after a clock is set back, the old boot's pages stay retired until a later HOLDS" {
