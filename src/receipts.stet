@@ -84,8 +84,8 @@ fn Receipts.nearest_run(self, id: ReportId) -> Run? {
   }
 
   earlier = @runs.all().under((id.machine, id.boot)).through((id.machine, id.boot, id.sequence))
-  for row in earlier.reversed() { return Run { first: row.key().2, last: row.value() } }
-  none
+  row = try earlier.reversed().first()
+  Run { first: row.key().2, last: row.value() }
 }
 
 type RunKey = (Name, Name, Sequence)

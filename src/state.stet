@@ -209,7 +209,6 @@ pub fn State.attempts_on(self, serial: Serial) -> List<(Page, Attempt)> {
   // PAGES and TRIPS ask this of every module, and most have none, so this saves three lookups.
   if not @attempts.mentions(serial) { return [] }
 
-  place = @whereabouts.place_of(serial) else return []
-  boot = @whereabouts.boot_of(serial) else panic("an installed module has been reported")
-  @attempts.made_in(serial, place, boot)
+  installation = @whereabouts.installation_of(serial) else return []
+  @attempts.made_in(installation)
 }

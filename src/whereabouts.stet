@@ -6,6 +6,18 @@ pub data Place { machine: Name, slot: Slot }
 
 pub Place is Ordered
 
+// A module in one place, during one boot of that machine. It's a tuple, since it's a saved key.
+pub type Installation = (Serial, Place, Name)
+
+fn reported_place(report: Report) -> Place {
+  Place { machine: report.id.machine, slot: report.slot }
+}
+
+// Takes the serial that the report names.
+pub fn reported_installation(report: Report, serial: Serial) -> Installation {
+  (serial, reported_place(report), report.id.boot)
+}
+
 // Puts reports in the order in which they were made. The id settles a tie.
 data Stamp { time: Moment, id: ReportId }
 
@@ -26,14 +38,19 @@ pub type Whereabouts {
   latest_of_module: store.Table<Serial, Sighting> = store.Table(),
   latest_of_place: store.Table<Place, Stamp> = store.Table(),
 
-  // The key ends with the boot, which tells a module's return to a place from its earlier stay.
+  // The key is an Installation, whose boot tells a return to a place from an earlier stay.
   pub readonly stays: store.Table<(Serial, Place, Name), Stay> = store.Table(),
 }
 
 pub Whereabouts is store.Tables
 
+// Claims use these, and not the code's own functions, so that a slip in those is caught.
 spec fn place_in(report: Report) -> Place {
   Place { machine: report.id.machine, slot: report.slot }
+}
+
+pub spec fn installation_in(report: Report, serial: Serial) -> Installation {
+  (serial, place_in(report), report.id.boot)
 }
 
 spec fn stamp_of(report: Report) -> Stamp { Stamp { time: report.time, id: report.id } }
@@ -95,15 +112,15 @@ pub fn Whereabouts.note(edit self, report: Report) {
   }
 
   // Only the reported module's stay in that place and boot changes. It takes in the report.
-  claim every key: (Serial, Place, Name) {
-    if names(report, key.0) and key.1 == place_in(report) and key.2 == report.id.boot {
+  claim every key: Installation {
+    if names(report, key.0) and key == installation_in(report, key.0) {
       @stays.row(key) is some(stay) and stay.extends((old @stays).row(key), report)
     } else {
       @stays.row(key) == (old @stays).row(key)
     }
   }
 
-  place = Place { machine: report.id.machine, slot: report.slot }
+  place = reported_place(report)
   stamp = Stamp { time: report.time, id: report.id }
   if stamp.supersedes(@latest_of_place.get(place)) { @latest_of_place.put(place, stamp) }
 
@@ -112,9 +129,10 @@ pub fn Whereabouts.note(edit self, report: Report) {
     @latest_of_module.put(serial, Sighting { place, stamp })
   }
 
+  installation = reported_installation(report, serial)
   var stay = Stay { first: report.time, last: report.time, errors: report.event.errors() }
-  if @stays.get((serial, place, report.id.boot)) is some(so_far) { stay.absorb(so_far) }
-  @stays.put((serial, place, report.id.boot), stay)
+  if @stays.get(installation) is some(so_far) { stay.absorb(so_far) }
+  @stays.put(installation, stay)
 }
 
 fn Stamp.supersedes(self, latest: Stamp?) -> Bool { self > (latest else return true) }
@@ -152,6 +170,13 @@ pub fn Whereabouts.boot_of(self, serial: Serial) -> Name? {
   }
 
   @latest_of_module.get(serial)?.stamp.id.boot
+}
+
+// Returns none for a module that has been removed.
+pub fn Whereabouts.installation_of(self, serial: Serial) -> Installation? {
+  place = try @place_of(serial)
+  boot = @boot_of(serial) else panic("an installed module has been reported")
+  (serial, place, boot)
 }
 
 pub fn Whereabouts.installed(self) -> List<(Serial, Place)> {
