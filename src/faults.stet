@@ -1,5 +1,5 @@
 // Sorts one module's errors into failing rows, columns, banks and cells, and strays.
-part proofs/faults
+part window, specs/faults, proofs/faults, proofs/window
 
 import ./layout { Address, Bank, Column, Row }
 import ./tally { Spot }
@@ -44,177 +44,6 @@ pub fn Fault.errors(self) -> Int {
 }
 
 pub data Diagnosis { faults: List<Fault>, strays: List<Spot> }
-
-spec fn times_in(spots: [Spot], spot: Spot) -> Int {
-  spots.sum(each => if each == spot { 1 } else { 0 })
-}
-
-spec fn Diagnosis.times_placed(self, spot: Spot) -> Int {
-  @faults.sum(fault => times_in(fault.spots, spot)) + times_in(@strays, spot)
-}
-
-pub spec fn Region.contains(self, address: Address) -> Bool {
-  match self {
-    :row(bank, row) => address.bank == bank and address.row == row
-    :column(bank, column) => address.bank == bank and address.column == column
-    :bank(bank) => address.bank == bank
-    :cell(cell) => address == cell
-  }
-}
-
-spec fn is_spread(spots: [Spot]) -> Bool {
-  any one in spots, other in spots { one.address != other.address }
-}
-
-// A fault's errors all lie in its region, and those of a row or a column have several addresses.
-spec fn Fault.is_sound(self) -> Bool {
-  (every spot in @spots { @region.contains(spot.address) })
-    and if @region is :row(_, _) | :column(_, _) { is_spread(@spots) }
-}
-
-// The points and thresholds in claims are README.md's, written out apart from the code's.
-spec fn worth(spot: Spot) -> Int {
-  if spot.tally.suppressed == 0 { 1 } else { 2 }
-}
-
-spec fn appeared_within(span: Duration, spots: [Spot]) -> Bool {
-  every one in spots, other in spots { one.tally.first_seen - other.tally.first_seen <= span }
-}
-
-// Errors that are enough for a bank or a column, and that first appeared close enough together.
-spec fn is_burst(kind: Kind, spots: [Spot]) -> Bool {
-  match kind {
-    :bank => spots.sum(worth) >= 32
-      and spots.all_distinct(spot => spot.address.column)
-      and appeared_within(168h, spots)
-    :column => spots.sum(worth) >= 5
-      and spots.all_distinct(spot => spot.address.row)
-      and appeared_within(7_776_000s, spots)
-    :row | :cell => false
-  }
-}
-
-spec fn has_burst(kind: Kind, spots: [Spot]) -> Bool {
-  any burst: List<Spot> {
-    is_burst(kind, burst) and every spot in burst { spots.has(spot) }
-  }
-}
-
-spec fn spans_columns(spots: [Spot]) -> Bool {
-  any one in spots, other in spots { one.address.column != other.address.column }
-}
-
-spec fn is_enough(kind: Kind, spots: [Spot]) -> Bool {
-  match kind {
-    :row => spots.sum(worth) >= 3
-    :column => has_burst(:column, spots)
-    :bank => has_burst(:bank, spots) and spans_columns(spots)
-    :cell => any spot in spots { spot.tally.reported + spot.tally.suppressed >= 2 }
-  }
-}
-
-spec fn spots_in(region: Region, spots: [Spot]) -> [Spot] {
-  spots.filter(spot => region.contains(spot.address))
-}
-
-spec fn are_neighbors(one: Region, other: Region) -> Bool {
-  one is :row(bank, row)
-    and other is :row(other_bank, other_row)
-    and bank == other_bank
-    and (row - other_row).abs() == 1
-}
-
-spec fn has_bad_neighbor(region: Region, spots: [Spot]) -> Bool {
-  any other: Region {
-    are_neighbors(region, other) and spots_in(other, spots).sum(worth) >= 3
-  }
-}
-
-// A fault's own errors are enough for it, given what its neighbors have among all of these.
-spec fn Fault.has_evidence(self, all: [Spot]) -> Bool {
-  is_enough(@region.kind(), @spots) or (@spots.sum(worth) >= 2 and has_bad_neighbor(@region, all))
-}
-
-// Whether it's a row or a column that these errors show to be failing.
-spec fn is_failing_line(region: Region, spots: [Spot]) -> Bool {
-  inside = spots_in(region, spots)
-  region is :row(_, _) | :column(_, _)
-    and is_spread(inside)
-    and (is_enough(region.kind(), inside)
-      or (inside.sum(worth) >= 2 and has_bad_neighbor(region, spots)))
-}
-
-spec fn row_of(spot: Spot) -> Region { :row(spot.address.bank, spot.address.row) }
-
-spec fn column_of(spot: Spot) -> Region { :column(spot.address.bank, spot.address.column) }
-
-// Each failing row is a fault, which has all of that row's errors.
-spec fn Diagnosis.has_failing_rows(self, spots: [Spot]) -> Bool {
-  every spot in spots {
-    if is_failing_line(row_of(spot), spots) {
-      any fault in @faults { fault.region == row_of(spot) and fault.spots.has(spot) }
-    }
-  }
-}
-
-spec fn is_burst_in(bank: Bank, burst: [Spot], spots: [Spot]) -> Bool {
-  claim if result {
-    any spot in spots { spot.address.bank == bank }
-  }
-
-  is_burst(:bank, burst) and every spot in burst { spots.has(spot) and spot.address.bank == bank }
-}
-
-// A burst outside the failing rows makes its bank a fault, whatever other errors there have been.
-spec fn Diagnosis.has_failing_banks(self, spots: [Spot]) -> Bool {
-  every bank: Bank, burst: List<Spot> {
-    if is_burst_in(bank, burst, spots)
-        and (every spot in burst { not is_failing_line(row_of(spot), spots) }) {
-      any fault in @faults { fault.region == :bank(bank) }
-    }
-  }
-}
-
-// The column or the bank is a fault, or else lies in a bank that is.
-spec fn Diagnosis.has_fault_over(self, region: Region) -> Bool {
-  any fault in @faults {
-    fault.region == region or (region is :column(bank, _) and fault.region == :bank(bank))
-  }
-}
-
-// A burst outside the failing rows makes its column a fault, unless the whole bank is one.
-spec fn Diagnosis.has_failing_columns(self, spots: [Spot]) -> Bool {
-  every bank: Bank, column: Column, burst: List<Spot> {
-    if is_burst(:column, burst) and is_outside_rows(:column(bank, column), burst, spots) {
-      @has_fault_over(:column(bank, column))
-    }
-  }
-}
-
-// They're among these errors and in this region, and none is in a failing row.
-spec fn is_outside_rows(region: Region, inside: [Spot], spots: [Spot]) -> Bool {
-  every spot in inside {
-    spots.has(spot) and region.contains(spot.address) and not is_failing_line(row_of(spot), spots)
-  }
-}
-
-spec fn has_no_failing_column(spots: [Spot]) -> Bool {
-  every spot in spots { not is_failing_line(column_of(spot), spots) }
-}
-
-// No failing cell is in a failing row, so the two never share a page.
-pub spec fn has_no_cell_in_row(faults: [Fault]) -> Bool {
-  every one in faults, other in faults {
-    if one.region is :cell(cell) { other.region != :row(cell.bank, cell.row) }
-  }
-}
-
-// Nor is any error of a failing column or bank.
-pub spec fn has_no_wide_fault_in_row(faults: [Fault]) -> Bool {
-  every one in faults, other in faults, spot in one.spots {
-    if one.region.is_wide() { other.region != row_of(spot) }
-  }
-}
 
 // Takes one spot for each address.
 pub fn diagnose(spots: [Spot]) -> Diagnosis {
@@ -587,67 +416,4 @@ fn has_several_addresses(spots: [Spot]) -> Bool {
 // seen in a storm counts double, since its neighbors' reports may have been suppressed.
 fn points(spot: Spot) -> Int {
   if spot.tally.suppressed > 0 { 2 } else { 1 }
-}
-
-// Tries the window that begins at each address. Only that window's best address in each line
-// counts, which keeps one bad column from passing for a bank. So a line gives a point if it has any
-// address, and a second if it has one from a storm.
-fn has_bad_window(spots: [Spot], threshold: Int, window: Duration, line: fn(Spot) -> Int) -> Bool {
-  require threshold > 0, window >= 0s
-  claim result == any burst: List<Spot> { fills_window(burst, spots, threshold, window, line) }
-
-  by_age = spots.sorted_by(spot => spot.tally.first_seen)
-
-  // These stay short, since the loop ends once they have enough points.
-  var seen = List<Spot>(), in_storm = List<Spot>()
-  for at, first in reverse by_age {
-    invariant has_lines_of_first_window(seen, by_age[at..], 1, window, line)
-    invariant has_lines_of_first_window(in_storm, by_age[at..], 2, window, line)
-    invariant every burst: List<Spot> {
-      not fills_window(burst, by_age[at..], threshold, window, line)
-    }
-
-    prove is_oldest_first(by_age[at..])
-    begin_window_at(first, edit seen, 1, window, line)
-    begin_window_at(first, edit in_storm, 2, window, line)
-    if seen.size + in_storm.size >= threshold {
-      proof strong_window_has_burst(seen, in_storm, by_age[at..], spots, threshold, window, line)
-      return true
-    }
-
-    prove every burst: List<Spot> {
-      not fills_window(burst, by_age[at..], threshold, window, line)
-    } by {
-      weak_window_begins_no_burst(burst, seen, in_storm, by_age[at..], threshold, window, line)
-    }
-  }
-
-  false
-}
-
-// Moves a window back in time. Of its addresses that have `min_points`, `kept` has the earliest in
-// each line, since that's the last to drop out.
-fn begin_window_at(
-  first: Spot,
-  edit kept: List<Spot>,
-  min_points: Int,
-  window: Duration,
-  line: fn(Spot) -> Int,
-) {
-  claim every by_age: List<Spot> {
-    if window >= 0s
-        and by_age.first() == first
-        and is_oldest_first(by_age)
-        and has_lines_of_first_window(old kept, by_age[1..], min_points, window, line) {
-      has_lines_of_first_window(kept, by_age, min_points, window, line)
-    }
-  }
-
-  counts = points(first) >= min_points
-  kept.retain(later => {
-    later.tally.first_seen - first.tally.first_seen <= window
-      and not (counts and line(later) == line(first))
-  })
-
-  if counts { kept.push(first) }
 }
