@@ -14,6 +14,11 @@ pub table Kind | threshold: Int {
   cell         | 2
 }
 
+// How much an address says about the region around it, which repeats don't add to. One that was
+// seen in a storm counts double, since its neighbors' reports may have been suppressed.
+const plain_points = 1
+const storm_points = 2
+
 // Faults spread, so this is enough for a row whose neighbor has reached the threshold by itself.
 const threshold_beside_fault = 2
 
@@ -412,8 +417,6 @@ fn has_several_addresses(spots: [Spot]) -> Bool {
   spots.any(spot => spot.address != spots[0].address)
 }
 
-// How much an address says about the region around it, which repeats don't add to. One that was
-// seen in a storm counts double, since its neighbors' reports may have been suppressed.
 fn points(spot: Spot) -> Int {
-  if spot.tally.suppressed > 0 { 2 } else { 1 }
+  if spot.tally.suppressed > 0 { storm_points } else { plain_points }
 }
