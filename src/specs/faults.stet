@@ -23,10 +23,17 @@ spec fn is_spread(spots: [Spot]) -> Bool {
   any one in spots, other in spots { one.address != other.address }
 }
 
-// A fault's errors all lie in its region, and those of a row or a column have several addresses.
+spec fn spans_columns(spots: [Spot]) -> Bool {
+  any one in spots, other in spots { one.address.column != other.address.column }
+}
+
+// A fault's errors all lie in its region, and spread over several addresses or columns of it.
 spec fn Fault.is_sound(self) -> Bool {
-  (every spot in @spots { @region.contains(spot.address) })
-    and if @region is :row(_, _) | :column(_, _) { is_spread(@spots) }
+  (every spot in @spots { @region.contains(spot.address) }) and match @region.kind() {
+    :row | :column => is_spread(@spots)
+    :bank => spans_columns(@spots)
+    :cell => true
+  }
 }
 
 spec fn worth(spot: Spot) -> Int {
@@ -39,6 +46,8 @@ spec fn appeared_within(span: Duration, spots: [Spot]) -> Bool {
 
 // Errors that are enough for a bank or a column, and that first appeared close enough together.
 spec fn is_burst(kind: Kind, spots: [Spot]) -> Bool {
+  claim if result { spots.size >= 2 and spots[0].address != spots[1].address }
+
   match kind {
     :bank => spots.sum(worth) >= 32
       and spots.all_distinct(spot => spot.address.column)
@@ -51,20 +60,19 @@ spec fn is_burst(kind: Kind, spots: [Spot]) -> Bool {
 }
 
 spec fn has_burst(kind: Kind, spots: [Spot]) -> Bool {
+  claim if result {
+    is_spread(spots) and if kind is :bank { spans_columns(spots) }
+  }
+
   any burst: List<Spot> {
     is_burst(kind, burst) and every spot in burst { spots.has(spot) }
   }
 }
 
-spec fn spans_columns(spots: [Spot]) -> Bool {
-  any one in spots, other in spots { one.address.column != other.address.column }
-}
-
 spec fn is_enough(kind: Kind, spots: [Spot]) -> Bool {
   match kind {
     :row => spots.sum(worth) >= 3
-    :column => has_burst(:column, spots)
-    :bank => has_burst(:bank, spots) and spans_columns(spots)
+    :bank | :column => has_burst(kind, spots)
     :cell => any spot in spots { spot.tally.reported + spot.tally.suppressed >= 2 }
   }
 }
@@ -91,13 +99,12 @@ spec fn Fault.has_evidence(self, all: [Spot]) -> Bool {
   is_enough(@region.kind(), @spots) or (@spots.sum(worth) >= 2 and has_bad_neighbor(@region, all))
 }
 
-// Whether it's a row or a column that these errors show to be failing.
-spec fn is_failing_line(region: Region, spots: [Spot]) -> Bool {
+// Whether these errors show the region to be failing, if no other kind has taken any of them.
+spec fn shows_fault(region: Region, spots: [Spot]) -> Bool {
   inside = spots_in(region, spots)
-  region is :row(_, _) | :column(_, _)
-    and is_spread(inside)
-    and (is_enough(region.kind(), inside)
-      or (inside.sum(worth) >= 2 and has_bad_neighbor(region, spots)))
+  if region is not :row(_, _) { return is_enough(region.kind(), inside) }
+  is_spread(inside)
+    and (is_enough(:row, inside) or (inside.sum(worth) >= 2 and has_bad_neighbor(region, spots)))
 }
 
 spec fn row_of(spot: Spot) -> Region { :row(spot.address.bank, spot.address.row) }
@@ -107,26 +114,8 @@ spec fn column_of(spot: Spot) -> Region { :column(spot.address.bank, spot.addres
 // Each failing row is a fault, which has all of that row's errors.
 spec fn Diagnosis.has_failing_rows(self, spots: [Spot]) -> Bool {
   every spot in spots {
-    if is_failing_line(row_of(spot), spots) {
+    if shows_fault(row_of(spot), spots) {
       any fault in @faults { fault.region == row_of(spot) and fault.spots.has(spot) }
-    }
-  }
-}
-
-spec fn is_burst_in(bank: Bank, burst: [Spot], spots: [Spot]) -> Bool {
-  claim if result {
-    any spot in spots { spot.address.bank == bank }
-  }
-
-  is_burst(:bank, burst) and every spot in burst { spots.has(spot) and spot.address.bank == bank }
-}
-
-// A burst outside the failing rows makes its bank a fault, whatever other errors there have been.
-spec fn Diagnosis.has_failing_banks(self, spots: [Spot]) -> Bool {
-  every bank: Bank, burst: List<Spot> {
-    if is_burst_in(bank, burst, spots)
-        and (every spot in burst { not is_failing_line(row_of(spot), spots) }) {
-      any fault in @faults { fault.region == :bank(bank) }
     }
   }
 }
@@ -138,11 +127,11 @@ spec fn Diagnosis.has_fault_over(self, region: Region) -> Bool {
   }
 }
 
-// A burst outside the failing rows makes its column a fault, unless the whole bank is one.
-spec fn Diagnosis.has_failing_columns(self, spots: [Spot]) -> Bool {
-  every bank: Bank, column: Column, burst: List<Spot> {
-    if is_burst(:column, burst) and is_outside_rows(:column(bank, column), burst, spots) {
-      @has_fault_over(:column(bank, column))
+// A burst outside the failing rows fails its bank or column, whatever other errors there have been.
+spec fn Diagnosis.misses_no_burst(self, spots: [Spot]) -> Bool {
+  every region: Region, burst: List<Spot> {
+    if is_burst(region.kind(), burst) and is_outside_rows(region, burst, spots) {
+      @has_fault_over(region)
     }
   }
 }
@@ -150,12 +139,8 @@ spec fn Diagnosis.has_failing_columns(self, spots: [Spot]) -> Bool {
 // They're among these errors and in this region, and none is in a failing row.
 spec fn is_outside_rows(region: Region, inside: [Spot], spots: [Spot]) -> Bool {
   every spot in inside {
-    spots.has(spot) and region.contains(spot.address) and not is_failing_line(row_of(spot), spots)
+    spots.has(spot) and region.contains(spot.address) and not shows_fault(row_of(spot), spots)
   }
-}
-
-spec fn has_no_failing_column(spots: [Spot]) -> Bool {
-  every spot in spots { not is_failing_line(column_of(spot), spots) }
 }
 
 // No failing cell is in a failing row, so the two never share a page.
