@@ -39,7 +39,7 @@ pub fn retirements(state: State, budget: Size) -> List<Retirement> {
   claim every serial: Serial, page: Page {
     if state.whereabouts.place_of(serial) is not none
         and reason_for_trip(state, serial, budget) is none
-        and repair.is_earned(faults_of(state, serial), page) {
+        and repair.is_faulty(faults_of(state, serial), page) {
       lists(result, serial, page) or is_retired(state, serial, page)
     }
   }
@@ -97,7 +97,7 @@ fn pages_for(state: State, serial: Serial, budget: Size) -> List<Page> {
   claim every page in result { state.attempt_at(serial, page) is none }
   claim if reason_for_trip(state, serial, budget) is none {
     every page: Page {
-      if repair.is_earned(faults, page) { result.has(page) or is_retired(state, serial, page) }
+      if repair.is_faulty(faults, page) { result.has(page) or is_retired(state, serial, page) }
     }
   }
 
@@ -148,10 +148,10 @@ pub fn repairs(state: State, serial: Serial) -> List<Repair> {
   claim every made: Repair {
     result.has(made)
       == (state.attempt_at(serial, made.page) == made.attempt
-        and made.is_faulty == repair.is_earned(faults_of(state, serial), made.page))
+        and made.is_faulty == repair.is_faulty(faults_of(state, serial), made.page))
   }
 
-  faulty = repair.earned_pages(faults_of(state, serial))
+  faulty = repair.faulty_pages(faults_of(state, serial))
   state.attempts_on(serial)
     .map(((page, attempt)) => Repair { page, attempt, is_faulty: faulty.has(page) })
 }
@@ -161,7 +161,7 @@ fn faults_of(state: State, serial: Serial) -> List<Fault> {
   claim result == diagnose(state.spots(serial)).faults
   claim every fault in result, spot in fault.spots { fault.region.contains(spot.address) }
   claim every address: Address {
-    if state.errors_at((serial, address)) >= 2 { repair.is_earned(result, address.page()) }
+    if state.errors_at((serial, address)) >= 2 { repair.is_faulty(result, address.page()) }
   }
 
   diagnose(state.spots(serial)).faults

@@ -64,7 +64,8 @@ pub fn trip_reason(
   if faults.any(fault => fault.region is :bank(_)) { return :bank }
   if faults.any(fault => fault.region is :column(_, _)) { return :column }
 
-  faulty = pages_needed(faults).keys()
+  // With no failing bank or column, these are all of the faulty pages.
+  faulty = cell_and_row_pages(faults).keys()
   if faulty.any(page => progress.stuck.has(page)) { return :stuck }
   if faulty.size > budget { return :budget }
   if progress.left_of(faulty).size > progress.remaining(budget) { return :budget }
@@ -77,8 +78,8 @@ spec fn has_stuck_page(faults: [Fault], progress: Progress) -> Bool {
 
 // Whether the budget can pay for all the cells and rows, and its rest for those that are left.
 spec fn fits(faults: [Fault], budget: Size, progress: Progress) -> Bool {
-  pages_needed(faults).size <= budget
-    and progress.left_of(pages_needed(faults).keys()).size <= progress.remaining(budget)
+  cell_and_row_pages(faults).size <= budget
+    and progress.left_of(cell_and_row_pages(faults).keys()).size <= progress.remaining(budget)
 }
 
 spec fn are_retirable(faults: [Fault]) -> Bool {
@@ -95,7 +96,7 @@ pub fn pages_to_retire(
 ) -> List<Page> {
   spec remaining = progress.remaining(budget)
   claim result.size <= remaining
-  claim every page in result { is_earned(faults, page) and progress.is_open(page) }
+  claim every page in result { is_faulty(faults, page) and progress.is_open(page) }
 
   // Unless there's a trip, every faulty page is listed or has been retired.
   claim every page: Page {
@@ -106,7 +107,7 @@ pub fn pages_to_retire(
 
   // And a trip for the budget has too many faulty pages, or one that's neither listed nor retired.
   claim if trip_reason(faults, budget, false, progress) == :budget
-      and pages_needed(faults).size <= budget {
+      and cell_and_row_pages(faults).size <= budget {
     any page: Page {
       is_faulty(faults, page) and not result.has(page) and not progress.retired.has(page)
     }
@@ -123,7 +124,7 @@ pub fn pages_to_retire(
   // Even if there is one, no page is held back from a budget that can pay for them all.
   claim every page: Page {
     if pays_for_all(remaining, faults, progress)
-        and is_earned(faults, page)
+        and is_faulty(faults, page)
         and progress.is_open(page) {
       result.has(page)
     }
@@ -138,21 +139,22 @@ pub fn pages_to_retire(
   claim leaves_no_room(result, noisy_cells(faults), remaining, progress)
 
   all = faults + noisy_cells(faults)
-  prove every page: Page { is_faulty(all, page) == is_earned(faults, page) }
+  prove every page: Page { is_in_cell_or_row(all, page) == is_faulty(faults, page) }
   prove if are_retirable(faults) { all == faults }
   prove if keeps_rows_apart(faults) { has_no_cell_in_row(all) }
   pages_within(all, progress.remaining(budget), progress)
 }
 
+// This and its helpers pass over columns and banks, so their noisy addresses have to come as cells.
 fn pages_within(faults: [Fault], budget: Size, progress: Progress) -> List<Page> {
   claim result.size <= budget
-  claim every page in result { is_faulty(faults, page) and progress.is_open(page) }
-  claim has_pages_left(result, faults, progress)
-    == (progress.left_of(pages_needed(faults).keys()).size <= budget)
+  claim every page in result { is_in_cell_or_row(faults, page) and progress.is_open(page) }
+  claim leaves_no_page_out(result, faults, progress)
+    == (progress.left_of(cell_and_row_pages(faults).keys()).size <= budget)
 
   claim every enough: List<Page> {
-    if enough.size <= budget and has_pages_left(enough, faults, progress) {
-      has_pages_left(result, faults, progress)
+    if enough.size <= budget and leaves_no_page_out(enough, faults, progress) {
+      leaves_no_page_out(result, faults, progress)
     }
   }
 
@@ -160,9 +162,9 @@ fn pages_within(faults: [Fault], budget: Size, progress: Progress) -> List<Page>
   claim if has_no_cell_in_row(faults) { splits_no_fault(result, faults, progress) }
   claim leaves_no_room(result, faults, budget, progress)
 
-  needed = progress.left_of(pages_needed(faults).keys())
+  needed = progress.left_of(cell_and_row_pages(faults).keys())
   prove every enough: List<Page> {
-    if has_pages_left(enough, faults, progress) { needed.size <= enough.size }
+    if leaves_no_page_out(enough, faults, progress) { needed.size <= enough.size }
   } by {
     pigeonhole(needed, page => page, enough)
   }
@@ -195,13 +197,13 @@ fn noisy_cells(faults: [Fault]) -> List<Fault> {
 
 fn cell_at(spot: Spot) -> Fault { Fault { region: :cell(spot.address), spots: [spot] } }
 
-spec fn is_faulty(faults: [Fault], page: Page) -> Bool {
+spec fn is_in_cell_or_row(faults: [Fault], page: Page) -> Bool {
   any fault in faults { pages_of(fault.region).has(page) }
 }
 
-// A failing cell or row earns its pages. In a column or a bank, each noisy address earns its own.
-pub spec fn is_earned(faults: [Fault], page: Page) -> Bool {
-  is_faulty(faults, page) or any fault in faults, spot in fault.spots {
+// As in README.md: it's in a failing cell or row, or has a noisy address of a column or a bank.
+pub spec fn is_faulty(faults: [Fault], page: Page) -> Bool {
+  is_in_cell_or_row(faults, page) or any fault in faults, spot in fault.spots {
     fault.region.is_wide() and spot.is_noisy() and spot.address.page() == page
   }
 }
@@ -209,14 +211,14 @@ pub spec fn is_earned(faults: [Fault], page: Page) -> Bool {
 pub spec fn pays_for_all(budget: Int, faults: [Fault], progress: Progress) -> Bool {
   any pages: List<Page> {
     pages.size <= budget and every page: Page {
-      if is_earned(faults, page) and progress.is_open(page) { pages.has(page) }
+      if is_faulty(faults, page) and progress.is_open(page) { pages.has(page) }
     }
   }
 }
 
-spec fn has_pages_left(pages: [Page], faults: [Fault], progress: Progress) -> Bool {
+spec fn leaves_no_page_out(pages: [Page], faults: [Fault], progress: Progress) -> Bool {
   every page: Page {
-    if is_faulty(faults, page) and progress.is_open(page) { pages.has(page) }
+    if is_in_cell_or_row(faults, page) and progress.is_open(page) { pages.has(page) }
   }
 }
 
@@ -248,20 +250,20 @@ spec fn leaves_no_room(pages: [Page], faults: [Fault], budget: Int, progress: Pr
 
 fn most_useful_pages(faults: [Fault], budget: Size, progress: Progress) -> List<Page> {
   claim result.size <= budget
-  claim every page in result { is_faulty(faults, page) and progress.is_open(page) }
+  claim every page in result { is_in_cell_or_row(faults, page) and progress.is_open(page) }
   claim if has_no_cell_in_row(faults) { result.all_distinct(page => page) }
   claim if has_no_cell_in_row(faults) { splits_no_fault(result, faults, progress) }
   claim leaves_no_room(result, faults, budget, progress)
 
-  // A row that has one page left competes among the cells.
-  rows = candidates(faults, pages_per_row, progress)
-  cells = candidates(faults, 1, progress)
-  row_count = best_row_count(rows, cells, budget)
-  cell_count = min(cells.size, budget - row_count * pages_per_row)
-  chosen = rows[..row_count] + cells[..cell_count]
+  // A pair is both pages of a row. A single is the page of a cell, or the one that a row has left.
+  pairs = candidates(faults, pages_per_row, progress)
+  singles = candidates(faults, 1, progress)
+  pair_count = best_pair_count(pairs, singles, budget)
+  single_count = min(singles.size, budget - pair_count * pages_per_row)
+  chosen = pairs[..pair_count] + singles[..single_count]
   prove chosen.all_distinct(candidate => candidate.pages)
-  prove rows[..row_count].sum(candidate => candidate.pages.size) == row_count * 2
-  prove cells[..cell_count].sum(candidate => candidate.pages.size) == cell_count
+  prove pairs[..pair_count].sum(candidate => candidate.pages.size) == pair_count * 2
+  prove singles[..single_count].sum(candidate => candidate.pages.size) == single_count
   prove if has_no_cell_in_row(faults) {
     every fault in faults, candidate in chosen {
       are_same_or_apart(pages_left(fault.region, progress), candidate.pages)
@@ -322,15 +324,15 @@ fn pages_left(region: Region, progress: Progress) -> List<Page> {
   progress.left_of(pages_of(region))
 }
 
-// Returns the pages that README.md calls faulty, whether or not they're retired or stuck.
-pub fn earned_pages(faults: [Fault]) -> Set<Page> {
-  claim every page: Page { result.has(page) == is_earned(faults, page) }
+// These include the pages that are retired or stuck.
+pub fn faulty_pages(faults: [Fault]) -> Set<Page> {
+  claim every page: Page { result.has(page) == is_faulty(faults, page) }
 
-  pages_needed(faults + noisy_cells(faults))
+  cell_and_row_pages(faults + noisy_cells(faults))
 }
 
-fn pages_needed(faults: [Fault]) -> Set<Page> {
-  claim every page: Page { result.has(page) == is_faulty(faults, page) }
+fn cell_and_row_pages(faults: [Fault]) -> Set<Page> {
+  claim every page: Page { result.has(page) == is_in_cell_or_row(faults, page) }
 
   Set.of(faults.flat_map(fault => pages_of(fault.region)))
 }
@@ -372,22 +374,27 @@ fn total_errors(faults: [Fault]) -> Int {
   faults.sum(fault => fault.errors())
 }
 
-// Tries each way to split the budget between the worst rows and the worst cells, and returns the
-// number of rows that covers the most errors. Of two that tie, it picks the one with fewer pages.
-fn best_row_count(rows: [Candidate], cells: [Candidate], budget: Size) -> Size {
-  claim result <= rows.size and result * 2 <= budget
-  claim if result < rows.size and rows[result].errors > 0 { (result + 1) * 2 + cells.size > budget }
+// Tries each way to split the budget between the worst pairs of pages and the worst single pages.
+// Returns the number of pairs that covers the most errors, or in a tie takes the fewest pages.
+fn best_pair_count(pairs: [Candidate], singles: [Candidate], budget: Size) -> Size {
+  claim result <= pairs.size and result * 2 <= budget
+  claim if result < pairs.size and pairs[result].errors > 0 {
+    (result + 1) * 2 + singles.size > budget
+  }
 
-  row_errors = running_totals(rows)
-  cell_errors = running_totals(cells)
-  splits = List.filled_by(min(rows.size, budget / pages_per_row) + 1, row_count => {
-    row_pages = row_count * pages_per_row
-    cell_count = min(cells.size, budget - row_pages)
-    Split { errors: row_errors[row_count] + cell_errors[cell_count], pages: row_pages + cell_count }
+  pair_errors = running_totals(pairs)
+  single_errors = running_totals(singles)
+  splits = List.filled_by(min(pairs.size, budget / pages_per_row) + 1, pair_count => {
+    pair_pages = pair_count * pages_per_row
+    single_count = min(singles.size, budget - pair_pages)
+    Split {
+      errors: pair_errors[pair_count] + single_errors[single_count],
+      pages: pair_pages + single_count,
+    }
   })
 
   splits.find_max_by(split => (split.errors, -split.pages))
-    else panic("there's a split with no rows")
+    else panic("there's a split with no pairs")
 }
 
 data Split { errors: Int, pages: Int }
