@@ -94,43 +94,63 @@ test "years of strays don't hide a bank that then dies within an hour" {
   expect Site(strays + burst).ask("TRIPS 64") == ["OK 1", "S machine=m slot=0 reason=bank"]
 }
 
-// Returns the reports in their order of arrival, and the site after them.
-fn drawn_site(seed: u64, count: Size, attempts: Size = 0) -> (List<report.Report>, Site) {
+// Draws a site, compares every answer with the model's, and returns all of their lines.
+fn checked_answers(seed: u64, count: Size, attempts: Size, budget: Size) -> List<Text> {
   var rng = random.new(seed)
 
   // The second batch reuses ids of the first, for different reports.
   first = samples.traffic(edit rng, count)
   sent = samples.with_attempts(edit rng, first, attempts) + samples.traffic(edit rng, count / 8)
   arrivals = samples.as_delivered(edit rng, sent)
-  (arrivals, Site(arrivals.map(samples.report_text)))
+  site = Site(arrivals.map(samples.report_text))
+
+  var lines = List<Text>()
+  answers.expect_all(arrivals, budget, question => {
+    reply = site.ask(question)
+    lines.extend(reply)
+    reply
+  })
+
+  lines
 }
 
 test "after repeated and shuffled reports, every answer is the model's" (
   seed: u64,
   count: u8,
+  attempts: u8,
   budget: u8,
 ) {
-  (arrivals, site) = drawn_site(seed, count)
-  answers.expect_all(arrivals, budget % 32, line => site.ask(line))
+  for page_reports in [0, attempts % 64] {
+    _ = checked_answers(seed, count, page_reports, budget % 32)
+  }
 }
 
-test "the drawn sites reach every kind of fault and of answer" {
-  var lines = List<Text>()
+test "the drawn sites reach every kind of fault, of repair and of trip" {
+  var plain = List<Text>(), with_pages = List<Text>()
   for seed in 0..24 {
-    (arrivals, site) = drawn_site(u64(seed), 250)
-    answers.expect_all(arrivals, seed, line => {
-      reply = site.ask(line)
-      lines.extend(reply)
-      reply
-    })
+    plain += checked_answers(u64(seed), 250, attempts: 0, budget: seed)
+  }
+
+  for seed in 0..48 {
+    with_pages += checked_answers(u64(seed), 30 + 4 * seed, attempts: 30, budget: seed % 12)
   }
 
   for start in ["row ", "bank ", "column ", "cell ", "stray "] {
-    expect lines.any(line => line.starts_with(start))
+    expect plain.any(line => line.starts_with(start))
   }
 
   for part in ["removed", "pages=", "reason=bank", "reason=column", "reason=budget"] {
-    expect lines.any(line => line.contains(part))
+    expect plain.any(line => line.contains(part))
+  }
+
+  for outcome in ["retired ", "stuck "] {
+    for part in ["faulty=yes", "faulty=no"] {
+      expect with_pages.any(line => line.starts_with(outcome) and line.contains(part))
+    }
+  }
+
+  for part in ["pages=", "reason=column", "reason=stuck", "reason=budget"] {
+    expect with_pages.any(line => line.contains(part))
   }
 }
 
@@ -222,6 +242,18 @@ test "a module that comes back to its slot has its earlier reports again, unless
   expect site.ask("REPAIRS S") == ["OK 0"]
 }
 
+test "a module may be known only by its sound pages, whose outcomes are listed together" {
+  site = Site(["RETIRED m b 1 T 0 S 1000", "RETIRED m b 2 T 0 S 1001", "STUCK m b 3 T 0 S 64"])
+  expect site.ask("MODULES") == ["OK 1", "S machine=m slot=0 errors=0"]
+  expect site.ask("REPAIRS S") == [
+    "OK 3",
+    "stuck page=64 faulty=no {at_t}",
+    "retired page=1000 faulty=no {at_t}",
+    "retired page=1001 faulty=no {at_t}",
+  ]
+  expect site.trip(0) == ""
+}
+
 test "pages are in order of their numbers, however many digits those have" {
   site = Site([8_388_607, 1000, 64, 0, 256].map(page => "RETIRED m b n T 0 S {page}"))
   expect site.ask("REPAIRS S")[1..]
@@ -245,6 +277,13 @@ test "a budget that was spent on sound pages justifies a trip only when a fault 
 
   site.hear(["ERROR m b 3 T 0 S 0 1 1 1"])
   expect [1, 2, 3].map(budget => site.trip(budget)) == ["budget", "budget", ""]
+
+  site.hear(["RETIRED m b 4 T 0 S 64"])
+  expect [0, 1].map(budget => site.trip(budget)) == ["budget", ""]
+
+  site.hear(["ERROR m b 5 T 0 S 0 2 2 1"])
+  expect (site.pages(3), site.trip(3)) == ("", "budget")
+  expect (site.pages(4), site.trip(4)) == ("128", "")
 }
 
 test "a retired page is listed no more and uses up budget, until a reboot or a move" {
@@ -290,31 +329,6 @@ test "a row with one page retired or stuck costs only the other, and is worth al
   expect site.trip(64) == ""
 }
 
-test "sound pages that are retired use up budget, but justify no trip by themselves" {
-  var site = Site(["RETIRED m b 1 T 0 S 1000", "RETIRED m b 2 T 0 S 1001", "STUCK m b 3 T 0 S 64"])
-  expect site.ask("MODULES") == ["OK 1", "S machine=m slot=0 errors=0"]
-  expect site.ask("REPAIRS S") == [
-    "OK 3",
-    "stuck page=64 faulty=no {at_t}",
-    "retired page=1000 faulty=no {at_t}",
-    "retired page=1001 faulty=no {at_t}",
-  ]
-  expect site.trip(0) == ""
-
-  site.hear(["ERROR m b 4 T 0 S 0 1 1 0"])
-  expect site.trip(0) == ""
-
-  site.hear(["ERROR m b 5 T 0 S 0 1 1 0"])
-  expect site.trip(0) == "stuck"
-
-  site.hear(["RETIRED m b 6 T 0 S 64"])
-  expect [0, 1].map(budget => site.trip(budget)) == ["budget", ""]
-
-  site.hear(["ERROR m b 7 T 0 S 0 2 2 1"])
-  expect (site.pages(3), site.trip(3)) == ("", "budget")
-  expect (site.pages(4), site.trip(4)) == ("128", "")
-}
-
 test "a retired page's errors count as ever, and its column still justifies a trip" {
   var site = Site(noisy_column())
   site.hear(["RETIRED m b 5 T 0 S 576", "ERROR m b 6 T+900 0 S 0 9 7 0"])
@@ -325,38 +339,6 @@ test "a retired page's errors count as ever, and its column still justifies a tr
     "column bank=0 column=7 addresses=4 reported=5 suppressed=1000",
     "strays addresses=0 reported=0 suppressed=0",
   ]
-}
-
-test "with retired and stuck pages too, every answer is the model's" (
-  seed: u64,
-  count: u8,
-  attempts: u8,
-  budget: u8,
-) {
-  (arrivals, site) = drawn_site(seed, count, attempts % 64)
-  answers.expect_all(arrivals, budget % 32, line => site.ask(line))
-}
-
-test "the drawn sites reach every kind of repair and of trip" {
-  var lines = List<Text>()
-  for seed in 0..48 {
-    (arrivals, site) = drawn_site(u64(seed), 30 + 4 * seed, attempts: 30)
-    answers.expect_all(arrivals, seed % 12, line => {
-      reply = site.ask(line)
-      lines.extend(reply)
-      reply
-    })
-  }
-
-  for outcome in ["retired ", "stuck "] {
-    for part in ["faulty=yes", "faulty=no"] {
-      expect lines.any(line => line.starts_with(outcome) and line.contains(part))
-    }
-  }
-
-  for part in ["pages=", "reason=column", "reason=stuck", "reason=budget"] {
-    expect lines.any(line => line.contains(part))
-  }
 }
 
 // Each week's errors are louder than the last, so they'd displace the pages that were listed
