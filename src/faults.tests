@@ -1,10 +1,13 @@
 import random
 import ./model
 import ./samples { scattered, spot_at }
+import ./sites { Site, at_t, errors_at }
 
 fn failing(take spots: List<Spot>) -> List<Region> {
   diagnose(spots).faults.map(fault => fault.region)
 }
+
+// ## Strays, cells and rows
 
 test "a single error is a stray" {
   expect failing([]) == []
@@ -23,6 +26,12 @@ test "a row takes three addresses in one bank, or two if one was seen in a storm
   expect failing([spot_at(1, 2, 3), spot_at(1, 2, 4, suppressed: 1)]) == [:row(1, 2)]
 }
 
+// ## Faults that spread to the next row
+
+// Three points in row 100 of bank 1, and two in the next row.
+const row_100: List<Text> = ["1 100 1", "1 100 2", "1 100 3"]
+const row_101: List<Text> = ["1 101 10", "1 101 20"]
+
 test "a row takes only two addresses next to one with three points, whenever they appeared" {
   source: List<Spot> = [spot_at(1, 2, 3), spot_at(1, 2, 4, suppressed: 1)]
   (row, first_seen) = (each(1, 3), each(-24h * 999, 0s, 24h * 999))
@@ -36,6 +45,105 @@ test "one address next to a failing row is a cell, even with two points from a s
   expect failing(List.filled_by(3, column => spot_at(1, 2, column)) + [spot])
     == [:row(1, 2), :cell(spot.address)]
 }
+
+test "one error next to a failing row is a stray" {
+  site = Site(errors_at(row_100 + ["1 101 10"]))
+  expect site.ask("ERRORS S").has("stray bank=1 row=101 column=10 reported=1 suppressed=0")
+  expect site.pages(4) == "6402,6403"
+}
+
+test "two errors next to a failing row make a row of their own, in either order" {
+  addresses = row_100 + row_101
+  site = Site(errors_at(each(addresses, addresses.reversed())))
+  expect site.ask("FAULTS S") == [
+    "OK 3",
+    "row bank=1 row=100 addresses=3 reported=3 suppressed=0",
+    "row bank=1 row=101 addresses=2 reported=2 suppressed=0",
+    "strays addresses=0 reported=0 suppressed=0",
+  ]
+  expect site.ask("ERRORS S")[1..].all(line => line.starts_with("row "))
+  expect (site.pages(4), site.trip(4)) == ("6402,6403,6466,6467", "")
+  expect (site.pages(3), site.trip(3)) == ("6402,6403", "budget")
+}
+
+test "a storm that gives a row its third point makes its neighbor fail too" {
+  var site = Site(errors_at(row_101 + ["1 100 1"]))
+  expect site.pages(64) == ""
+
+  site.hear(["ERROR m b 4 T 0 S 1 100 2 5"])
+  expect site.pages(64) == "6402,6403,6466,6467"
+}
+
+test "a fault spreads both ways, but goes no further until the next row has three points" {
+  addresses = row_100 + row_101 + ["1 99 30", "1 99 40", "1 102 50", "1 102 60"]
+  site = Site(errors_at(addresses))
+  expect site.ask("FAULTS S") == [
+    "OK 4",
+    "row bank=1 row=99 addresses=2 reported=2 suppressed=0",
+    "row bank=1 row=100 addresses=3 reported=3 suppressed=0",
+    "row bank=1 row=101 addresses=2 reported=2 suppressed=0",
+    "strays addresses=2 reported=2 suppressed=0",
+  ]
+  expect site.pages(64) == "6338,6339,6402,6403,6466,6467"
+
+  later = Site(errors_at(addresses + ["1 101 70"]))
+  expect later.ask("FAULTS S").has("row bank=1 row=102 addresses=2 reported=2 suppressed=0")
+  expect later.pages(64) == "6338,6339,6402,6403,6466,6467,6530,6531"
+}
+
+test "two points aren't enough in another bank, two rows away, or next to two more" {
+  elsewhere: List<Text> = ["2 101 10", "2 101 20", "1 102 30", "1 102 40"]
+  site = Site(errors_at(row_100 + elsewhere + ["5 7 1", "5 7 2", "5 8 3", "5 8 4"]))
+  expect site.ask("FAULTS S") == [
+    "OK 2",
+    "row bank=1 row=100 addresses=3 reported=3 suppressed=0",
+    "strays addresses=8 reported=8 suppressed=0",
+  ]
+}
+
+test "a fault doesn't spread to another module" {
+  site = Site(errors_at(row_100, serial: "S1") + errors_at(row_101))
+  expect site.ask("FAULTS S") == ["OK 1", "strays addresses=2 reported=2 suppressed=0"]
+}
+
+test "the last row of a bank isn't next to the first row of any" {
+  last_row: List<Text> = ["0 131071 1", "0 131071 2", "0 131071 3"]
+  site =
+    Site(errors_at(last_row + ["0 0 4", "0 0 5", "1 0 4", "1 0 5", "0 131070 4", "0 131070 5"]))
+  expect site.pages(64) == "8388480,8388481,8388544,8388545"
+  expect site.ask("FAULTS S").last() == "strays addresses=4 reported=4 suppressed=0"
+}
+
+test "a row that has caught a fault takes in its cells, and is retired like any other" {
+  var site = Site(errors_at(row_100 + ["1 101 10", "1 101 10", "1 101 600"]))
+  expect site.ask("FAULTS S") == [
+    "OK 3",
+    "row bank=1 row=100 addresses=3 reported=3 suppressed=0",
+    "row bank=1 row=101 addresses=2 reported=3 suppressed=0",
+    "strays addresses=0 reported=0 suppressed=0",
+  ]
+
+  site.hear(["RETIRED m b 7 T 0 S 6467"])
+  expect site.ask("REPAIRS S") == ["OK 1", "retired page=6467 faulty=yes {at_t}"]
+  expect [2, 4].map(budget => site.pages(budget)) == ["6466", "6402,6403,6466"]
+}
+
+test "a row that has caught a fault is no evidence for a column" {
+  addresses = [101, 200, 300, 400, 500].map(row => "1 {row} 7") + ["1 101 8"]
+  expect Site(errors_at(addresses)).trip(64) == "column"
+
+  site = Site(errors_at(addresses + row_100))
+  expect (site.pages(64), site.trip(64)) == ("6402,6403,6466,6467", "")
+  expect site.ask("FAULTS S").last() == "strays addresses=4 reported=4 suppressed=0"
+}
+
+test "nor is it for a bank" {
+  addresses = List.filled_by(30, i => "1 {200 + i} {200 + i}") + row_101
+  expect Site(errors_at(addresses)).trip(64) == "bank"
+  expect Site(errors_at(addresses + row_100)).trip(64) == ""
+}
+
+// ## Columns and banks
 
 test "a column takes five addresses, or three in a storm" {
   expect failing(List.filled_by(4, row => spot_at(1, row, 3))) == []
@@ -132,6 +240,21 @@ test "a new address never calls off a bank or a column, unless it makes a row fa
   }
 }
 
+// ## Against the model
+
+fn expect_as_modeled(spots: [Spot]) {
+  diagnosis = diagnose(spots)
+
+  var found = Map<Address, Region>(), placed = copy diagnosis.strays
+  for fault in diagnosis.faults {
+    for spot in fault.spots { found[spot.address] = fault.region }
+    placed.extend(fault.spots)
+  }
+
+  expect found == model.regions(spots)
+  expect placed.sorted_by(spot => spot.address) == spots.sorted_by(spot => spot.address)
+}
+
 test "every error is where the model puts it, and nowhere else" (seed: u64, count: u8) {
   expect_as_modeled(scattered(seed, count, side: each(8, 32, 128)))
 }
@@ -154,17 +277,4 @@ test "every pattern of three rows is as the model has it, at either end of a ban
 
     expect_as_modeled(spots)
   }
-}
-
-fn expect_as_modeled(spots: [Spot]) {
-  diagnosis = diagnose(spots)
-
-  var found = Map<Address, Region>(), placed = copy diagnosis.strays
-  for fault in diagnosis.faults {
-    for spot in fault.spots { found[spot.address] = fault.region }
-    placed.extend(fault.spots)
-  }
-
-  expect found == model.regions(spots)
-  expect placed.sorted_by(spot => spot.address) == spots.sorted_by(spot => spot.address)
 }
