@@ -61,6 +61,12 @@ fn tell(text: Str, socket: Str = "machine") -> Text {
   reply
 }
 
+// Sends each report from a socket of its own, without waiting for the others' replies. The test is
+// run for many orders of those tasks. Returns the replies in the order of the reports.
+fn tell_at_once(texts: [Text]) -> List<Text> {
+  simulate(only: [], () => tasks.map_index(texts.size, i => tell(texts[i], "socket-{i}")))
+}
+
 fn log_in() {
   expect write_bytes("technician", "LOGIN {token}\n", 5s).bytes() == "OK 0\n"
 }
@@ -132,9 +138,7 @@ test "a shutdown is clean, and doesn't wait for an idle technician" {
 
 test "copies of a report that arrive at once are counted once" {
   with_server(() => {
-    replies = simulate(only: [], () => {
-      tasks.map_index(4, i => tell("ERROR m b {i / 2} 1700000000 0 S 1 2 3 5", "socket-{i}"))
-    })
+    replies = tell_at_once(List.filled_by(4, i => "ERROR m b {i / 2} 1700000000 0 S 1 2 3 5"))
 
     expect replies == ["OK m b 0", "OK m b 0", "OK m b 1", "OK m b 1"]
     expect ask("ERRORS S") == ["OK 1", "cell bank=1 row=2 column=3 reported=2 suppressed=10"]
@@ -202,9 +206,7 @@ test "with several senders at once and a power failure, every answer is the mode
   budget = rng.below(4)
   with_server(() => {
     for batch in arrivals.chunks(30) {
-      replies = simulate(only: [], () => {
-        tasks.map_index(batch.size, i => tell(samples.report_text(batch[i]), "socket-{i}"))
-      })
+      replies = tell_at_once(batch.map(samples.report_text))
 
       expect replies == batch.map(each => "OK {each.id.machine} {each.id.boot} {each.id.sequence}")
       power_loss()
@@ -242,7 +244,7 @@ test "a copy isn't acknowledged on the strength of a report that then fails to b
   with_server(() => {
     text = "ERROR m b 1 1700000000 0 S 1 2 3 0"
     set_disk_fault(each(:full, :error))
-    replies = simulate(only: [], () => tasks.map_index(3, i => tell(text, "socket-{i}")))
+    replies = tell_at_once([text, text, text])
     expect replies == ["RETRY m b 1", "RETRY m b 1", "RETRY m b 1"]
 
     set_disk_fault(:ok)
@@ -415,7 +417,7 @@ test "a refused report that races a sound one with the same id is never the one 
   doubtful = each("HOLDS m b 1 30 0 T", "HOLDS m b 1 1700000100 0 0000")
   texts = [doubtful, "HOLDS m b 1 1700000000 0 S", doubtful]
   with_server(() => {
-    replies = simulate(only: [], () => tasks.map_index(3, i => tell(texts[i], "socket-{i}")))
+    replies = tell_at_once([doubtful, "HOLDS m b 1 1700000000 0 S", doubtful])
     expect replies[1] == "OK m b 1"
     expect ask("MODULES") == ["OK 1", "S machine=m slot=0 errors=0"]
   })
@@ -451,10 +453,9 @@ test "a report of a page is refused, or taken for a repeat, as a HOLDS would be"
 
 test "of reports about one page that arrive at once, the greatest number decides" {
   verbs = ["RETIRED", "RETIRED", "RETIRED", "STUCK"]
+  texts = List.filled_by(4, i => "{verbs[i]} m b {i} {1_700_000_003 - i} 0 S 64")
   with_server(() => {
-    replies = simulate(only: [], () => {
-      tasks.map_index(4, i => tell("{verbs[i]} m b {i} {1_700_000_003 - i} 0 S 64", "socket-{i}"))
-    })
+    replies = tell_at_once(texts)
 
     expect replies == ["OK m b 0", "OK m b 1", "OK m b 2", "OK m b 3"]
     power_loss()
@@ -489,13 +490,9 @@ test "a stuck page and the advice about it survive a power failure" {
 
 test "errors that arrive at once make a row and its neighbor fail, even after a power failure" {
   addresses = ["1 100 1", "1 100 2", "1 100 3", "1 101 10", "1 101 20"]
+  texts = List.filled_by(5, i => "ERROR m b {i + 1} 1700000000 0 S {addresses[i]} 0")
   with_server(() => {
-    replies = simulate(only: [], () => {
-      tasks.map_index(
-        5,
-        i => tell("ERROR m b {i + 1} 1700000000 0 S {addresses[i]} 0", "socket-{i}"),
-      )
-    })
+    replies = tell_at_once(texts)
 
     expect replies == List.filled_by(5, i => "OK m b {i + 1}")
     power_loss()
@@ -537,7 +534,7 @@ test "while the disk fails, a repeat gets OK even just after new reports" {
     expect tell("HOLDS m b 1 1700000000 0 S") == "OK m b 1"
 
     set_disk_fault(each(:full, :error))
-    replies = simulate(only: [], () => tasks.map_index(5, i => tell(texts[i], "socket-{i}")))
+    replies = tell_at_once(texts)
     expect replies == ["RETRY w b 1", "RETRY w b 2", "RETRY w b 3", "RETRY w b 1", "OK m b 1"]
     expect ask("MODULES") == ["OK 1", "S machine=m slot=0 errors=0"]
   })
@@ -558,11 +555,7 @@ test "however the disk fails, a saved report's copies all get OK, and no other's
         optional: true,
       )
       numbers = List.filled_by(8, _ => rng.below(3 * round))
-      replies = simulate(only: [], () => {
-        tasks.map_index(8, i => {
-          tell("HOLDS m b {numbers[i]} 1700000000 {numbers[i]} S{numbers[i]}", "socket-{i}")
-        })
-      })
+      replies = tell_at_once(numbers.map(n => "HOLDS m b {n} 1700000000 {n} S{n}"))
 
       acknowledged.extend(numbers.filter(n => replies.has("OK m b {n}")))
       expect replies
