@@ -25,24 +25,6 @@ fn with_server(scenario: fn()) {
   scenarios.run(main, settings: settings, other_programs: _ => save_old_report(), scenario)
 }
 
-const old_report = "ERROR m b 1 30 0 0000 1 2 3 0"
-
-// Saves a report without judging its date or its serial, as earlier builds did.
-fn save_old_report() -> u8 {
-  received = report.parse(old_report) catch _ { return 1 }
-  {
-    with saved_state.Store = database.open() {
-      database.upkeep().run(() => {
-        database.change(rules.no_caller(), (saved, _) => saved.record(received))
-      })
-    }
-  } catch _ {
-    return 1
-  }
-
-  0
-}
-
 fn signed(text: Str, with_key: Str = key) -> Text {
   "{codec.hex(sha256.hmac(with_key, text).to_send())} {text}"
 }
@@ -71,6 +53,12 @@ fn log_in() {
   expect write_bytes("technician", "LOGIN {token}\n", 5s).bytes() == "OK 0\n"
 }
 
+fn can_log_in(secret: Str) -> Bool {
+  reply = write_bytes("technician", "LOGIN {secret}\n", 5s).bytes()
+  close("technician")
+  reply == "OK 0\n"
+}
+
 // Returns the lines of the answer, and leaves the connection open.
 fn ask_logged_in(line: Str) -> List<Text> {
   write_bytes("technician", "{line}\n", 5s).bytes().utf8_lossy().lines().map(each => "{each}")
@@ -84,44 +72,77 @@ fn ask(line: Str) -> List<Text> {
   lines
 }
 
-test "acknowledged errors are added up by address, and survive a power failure" {
-  with_server(() => {
-    expect tell("ERROR m b 1 1700000000 0 S 1 2 3 0") == "OK m b 1"
-    expect tell("ERROR m b 2 1700000001 0 S 1 2 3 40") == "OK m b 2"
-    expect tell("ERROR m b 3 1700000001 1 S2 1 2 3 0") == "OK m b 3"
+// ## Starting and stopping
 
-    power_loss()
-    start([])
-    expect ask("ERRORS S") == ["OK 1", "cell bank=1 row=2 column=3 reported=2 suppressed=40"]
+test "the collector doesn't start without a key of 16 bytes" {
+  scenarios.run(main, autostart: false, settings: flags, () => {
+    refused = checkpoint()
+    start(["TOKENS=ann:{token}"])
+    start(["REPORT_KEY=0123456789abcde"])
+    expect refused.exit_codes() == [2, 2]
+    expect refused.output() == ""
+
+    started = checkpoint()
+    start(["REPORT_KEY=0123456789abcdef"])
+    expect started.output() == "listening on 127.0.0.1:8090\n"
+    expect can_log_in(token)
   })
 }
 
-test "a malformed report is refused, and any other datagram is ignored" {
+// Restarts the collector with these tokens, which it has to refuse without showing any.
+fn expect_tokens_refused(setting: Str, secrets: [Text]) {
+  send_sigterm()
+  since = checkpoint()
+  start(["TOKENS={setting}"])
+  expect since.exit_codes() == [2]
+  expect since.output() == ""
+  expect since.log_lines().last() == "error: each token in TOKENS needs at least 16 bytes"
+  for secret in secrets { expect not since.was_logged(secret) }
+}
+
+test "the collector doesn't start with a token of under 16 bytes" {
   with_server(() => {
-    expect tell("ERROR m b 1 1700000000 0 S 32 2 3 0") == "REFUSED m b 1 malformed"
-    expect tell("OK m b 1") == ""
-    expect tell("ERROR m b 1 1700000000 0 S 1 2 3 0{" ".repeat(512)}") == ""
-    expect tell("ERROR m b 1 1700000000 0 S 1 2 3 0") == "OK m b 1"
+    expect_tokens_refused("ann:0123456789abcdef,bob:0123456789abcde", ["0123456789abcde"])
+
+    start(["TOKENS=ann:0123456789abcdef"])
+    expect can_log_in("0123456789abcdef")
   })
 }
 
-test "a report that can't be saved isn't acknowledged, and can be sent again" {
-  with_server(() => {
-    set_disk_fault(:full)
-    expect tell("ERROR m b 1 1700000000 0 S 1 2 3 0") == "RETRY m b 1"
+// TOKENS can also be a JSON object from tokens to names, where an escape makes a token look longer.
+test "however TOKENS is written, the collector starts just when every token is long" (seed: u64) {
+  var rng = random.new(seed), owners = Map<Text, Text>()
+  for initial in ["X", "Y", "Z"][..1 + rng.below(3)] {
+    var secret = "{initial}"
+    size = if rng.below(4) == 0 { 1 + rng.below(16) } else { 15 + rng.below(3) }
+    while secret.size < size { secret.add(["7", ":", "é"][rng.below(3)]) }
+    owners[secret] = "n".repeat(1 + rng.below(20))
+  }
 
-    set_disk_fault(:ok)
-    expect tell("ERROR m b 1 1700000000 0 S 1 2 3 0") == "OK m b 1"
-    expect ask("ERRORS S") == ["OK 1", "stray bank=1 row=2 column=3 reported=1 suppressed=0"]
+  members = owners.map((secret, name) => "\"{secret}\": \"{name}\"").join(", ")
+  setting = match rng.below(3) {
+    0 => owners.map((secret, name) => "{name}:{secret}").join(",")
+    1 => "\{{members}}"
+    else => " \{ {members.replace("7", `\u0037`)} }"
+  }
+
+  with_server(() => {
+    if owners.any((secret, _) => secret.size < 16) {
+      expect_tokens_refused(setting, owners.keys())
+    } else {
+      start(["TOKENS={setting}"])
+      for secret, _ in owners { expect can_log_in(secret) }
+    }
   })
 }
 
-test "a line that isn't a question closes the connection" {
-  line = each("HELLO", "x".repeat(513))
+test "a second collector on the same data exits with code 3, and the first carries on" {
   with_server(() => {
-    reply = write_bytes("technician", "LOGIN {token}\n{line}\nERRORS S\n", 5s)
-    expect reply.bytes() == "OK 0\nERR malformed\n"
-    expect reply.is_closed()
+    expect tell("HOLDS m b 1 1700000000 0 S") == "OK m b 1"
+    expect run_command("--reports 127.0.0.1:8093 --listen 127.0.0.1:8092").exit_code == 3
+
+    expect tell("HOLDS m b 2 1700000000 1 W") == "OK m b 2"
+    expect ask("MODULES") == ["OK 2", "S machine=m slot=0 errors=0", "W machine=m slot=1 errors=0"]
   })
 }
 
@@ -136,38 +157,7 @@ test "a shutdown is clean, and doesn't wait for an idle technician" {
   })
 }
 
-test "copies of a report that arrive at once are counted once" {
-  with_server(() => {
-    replies = tell_at_once(List.filled_by(4, i => "ERROR m b {i / 2} 1700000000 0 S 1 2 3 5"))
-
-    expect replies == ["OK m b 0", "OK m b 0", "OK m b 1", "OK m b 1"]
-    expect ask("ERRORS S") == ["OK 1", "cell bank=1 row=2 column=3 reported=2 suppressed=10"]
-  })
-}
-
-test "whatever fails, a report that's repeated until it's acknowledged is counted once" {
-  with_server(() => {
-    text = "ERROR m b 1 1700000000 0 S 1 2 3 5"
-    counted_once: List<Text> = ["OK 1", "cell bank=1 row=2 column=3 reported=1 suppressed=5"]
-    if simulate(() => tell(text)) == "OK m b 1" { expect ask("ERRORS S") == counted_once }
-    expect tell(text, "again") == "OK m b 1"
-
-    power_loss()
-    start([])
-    expect ask("ERRORS S") == counted_once
-    expect tell(text, "once more") == "OK m b 1"
-    expect ask("ERRORS S") == counted_once
-  })
-}
-
-test "a report from over five minutes in the future is refused" {
-  with_server(() => {
-    now = Clock.now().seconds()
-    expect tell("HOLDS m b 1 {now + 302} 0 S") == "REFUSED m b 1 future"
-    expect tell("HOLDS m b 2 {now + 300} 1 S") == "OK m b 2"
-    expect ask("MODULES") == ["OK 1", "S machine=m slot=1 errors=0"]
-  })
-}
+// ## Signatures and tokens
 
 test "a report without the right signature is ignored" {
   text = "HOLDS m b 1 1700000000 0 S"
@@ -187,36 +177,6 @@ test "a client without a token gets no answers" {
   })
 }
 
-test "a repeat is acknowledged even if the collector's clock has since been set back" {
-  with_server(() => {
-    text = "ERROR m b 1 {Clock.now().seconds()} 0 S 1 2 3 0"
-    expect tell(text) == "OK m b 1"
-
-    move_clock(-1h)
-    expect tell(text) == "OK m b 1"
-    expect ask("MODULES") == ["OK 1", "S machine=m slot=0 errors=1"]
-  })
-}
-
-test "with several senders at once and a power failure, every answer is the model's" (seed: u64) {
-  var rng = random.new(seed)
-  errors = samples.traffic(edit rng, 30)
-  sent = samples.with_attempts(edit rng, errors, 10)
-  arrivals = samples.as_delivered(edit rng, sent)
-  budget = rng.below(4)
-  with_server(() => {
-    for batch in arrivals.chunks(30) {
-      replies = tell_at_once(batch.map(samples.report_text))
-
-      expect replies == batch.map(each => "OK {each.id.machine} {each.id.boot} {each.id.sequence}")
-      power_loss()
-      start([])
-    }
-
-    answers.expect_all(arrivals, budget, line => ask(line))
-  })
-}
-
 test "a stranger who keeps guessing is told nothing of the tokens or the modules" {
   with_server(() => {
     expect tell("ERROR m b 1 1700000000 0 S 1 2 3 0") == "OK m b 1"
@@ -230,6 +190,41 @@ test "a stranger who keeps guessing is told nothing of the tokens or the modules
   })
 }
 
+// ## Datagrams and connections
+
+test "a datagram and a question can each have 512 bytes, and a longer datagram is ignored" {
+  text = "HOLDS m b 1 1700000000 0 S"
+  signature_size = signed("").size
+  with_server(() => {
+    expect tell(text.pad_end(513 - signature_size)) == ""
+    expect ask("MODULES") == ["OK 0"]
+
+    expect tell(text.pad_end(512 - signature_size)) == "OK m b 1"
+    expect ask("MODULES".pad_end(512)) == ["OK 1", "S machine=m slot=0 errors=0"]
+  })
+}
+
+test "a line that isn't a question closes the connection" {
+  line = each("HELLO", "x".repeat(513))
+  with_server(() => {
+    reply = write_bytes("technician", "LOGIN {token}\n{line}\nERRORS S\n", 5s)
+    expect reply.bytes() == "OK 0\nERR malformed\n"
+    expect reply.is_closed()
+  })
+}
+
+test "a connection outlasts an unknown module, and then sees later reports, however large" {
+  with_server(() => {
+    expect tell("HOLDS m b 1 1700000000 0 S") == "OK m b 1"
+    log_in()
+    expect ask_logged_in("FAULTS X") == ["ERR unknown-module"]
+
+    expect tell("ERROR m b 2 1700000000 0 S 0 1 1 4294967295") == "OK m b 2"
+    expect ask_logged_in("MODULES") == ["OK 1", "S machine=m slot=0 errors=4294967296"]
+    expect ask_logged_in("PAGES 1") == ["OK 1", "S machine=m slot=0 pages=64"]
+  })
+}
+
 test "a connection is closed after ten idle minutes" {
   with_server(() => {
     log_in()
@@ -240,18 +235,14 @@ test "a connection is closed after ten idle minutes" {
   })
 }
 
-test "a copy isn't acknowledged on the strength of a report that then fails to be saved" {
-  with_server(() => {
-    text = "ERROR m b 1 1700000000 0 S 1 2 3 0"
-    set_disk_fault(each(:full, :error))
-    replies = tell_at_once([text, text, text])
-    expect replies == ["RETRY m b 1", "RETRY m b 1", "RETRY m b 1"]
+// ## Refused reports
 
-    set_disk_fault(:ok)
-    expect tell(text) == "OK m b 1"
-    power_loss()
-    start([])
-    expect ask("ERRORS S") == ["OK 1", "stray bank=1 row=2 column=3 reported=1 suppressed=0"]
+test "a malformed report is refused, and any other datagram is ignored" {
+  with_server(() => {
+    expect tell("ERROR m b 1 1700000000 0 S 32 2 3 0") == "REFUSED m b 1 malformed"
+    expect tell("OK m b 1") == ""
+    expect tell("ERROR m b 1 1700000000 0 S 1 2 3 0{" ".repeat(512)}") == ""
+    expect tell("ERROR m b 1 1700000000 0 S 1 2 3 0") == "OK m b 1"
   })
 }
 
@@ -280,6 +271,96 @@ test "a report of any verb is believed from the first second of 2020" {
   })
 }
 
+test "a report from over five minutes in the future is refused" {
+  with_server(() => {
+    now = Clock.now().seconds()
+    expect tell("HOLDS m b 1 {now + 302} 0 S") == "REFUSED m b 1 future"
+    expect tell("HOLDS m b 2 {now + 300} 1 S") == "OK m b 2"
+    expect ask("MODULES") == ["OK 1", "S machine=m slot=1 errors=0"]
+  })
+}
+
+test "a copy of a report from the future is counted once its date is within five minutes" {
+  with_server(() => {
+    text = "HOLDS m b 1 {Clock.now().seconds() + 303} 0 S"
+    expect tell(text) == "REFUSED m b 1 future"
+
+    wait(5s)
+    expect tell(text) == "OK m b 1"
+    expect ask("MODULES") == ["OK 1", "S machine=m slot=0 errors=0"]
+  })
+}
+
+test "a serial that's all zeros or all letters F is refused, and no other" {
+  (verb, rest) = each(("HOLDS", ""), ("ERROR", " 1 2 3 0"), ("RETIRED", " 64"), ("STUCK", " 64"))
+  with_server(() => {
+    for serial in ["0", "0000", "FFFFFFFF", "ffFF"] {
+      expect tell("{verb} m b 0 1700000000 0 {serial}{rest}") == "REFUSED m b 0 serial"
+    }
+
+    expect ask("MODULES") == ["OK 0"]
+    for at, serial in ["0F", "00001", "F-F"] {
+      expect tell("{verb} m b {at} 1700000000 0 {serial}{rest}") == "OK m b {at}"
+    }
+
+    expect ask("MODULES")[0] == "OK 3"
+  })
+}
+
+test "two modules that give a placeholder serial aren't taken for one" {
+  with_server(() => {
+    for column in 0..3 {
+      _ = tell("ERROR east b {column} 1700000000 0 0000 1 2 {column} 0")
+    }
+
+    _ = tell("HOLDS west b 0 1700000100 0 0000")
+    expect ask("PAGES 64") == ["OK 0"]
+  })
+}
+
+test "a module that was replaced by an unlabeled one keeps its slot until that's reported empty" {
+  with_server(() => {
+    expect tell("ERROR m b 1 1700000000 0 S 0 1 1 1") == "OK m b 1"
+    expect tell("HOLDS m c 1 1700000100 0 0000") == "REFUSED m c 1 serial"
+    expect ask("PAGES 64") == ["OK 1", "S machine=m slot=0 pages=64"]
+
+    expect tell("EMPTY m c 1 1700000100 0") == "OK m c 1"
+    expect ask("PAGES 64") == ["OK 0"]
+    expect ask("MODULES") == ["OK 1", "S removed errors=2"]
+  })
+}
+
+test "a report is judged as malformed, then as a repeat, then by its date, then by its serial" {
+  with_server(() => {
+    expect tell("ERROR m b 1 30 0 0000 32 2 3 0") == "REFUSED m b 1 malformed"
+    expect tell("ERROR m b 1 30 0 0000 1 2 3 0") == "REFUSED m b 1 past"
+    expect tell("ERROR m b 1 {1 << 36} 0 0000 1 2 3 0") == "REFUSED m b 1 future"
+    expect tell("ERROR m b 1 1700000000 0 0000 1 2 3 0") == "REFUSED m b 1 serial"
+
+    expect tell("HOLDS m b 1 1700000000 0 S") == "OK m b 1"
+    expect tell("ERROR m b 1 30 0 0000 32 2 3 0") == "REFUSED m b 1 malformed"
+    expect tell("ERROR m b 1 30 0 0000 1 2 3 0") == "OK m b 1"
+    expect tell("ERROR m b 1 1700000000 0 0000 1 2 3 0") == "OK m b 1"
+    expect ask("MODULES") == ["OK 1", "S machine=m slot=0 errors=0"]
+  })
+}
+
+test "a report of a page is refused, or taken for a repeat, as a HOLDS would be" {
+  with_server(() => {
+    expect tell("RETIRED m b 1 1700000000 0 S 8388608") == "REFUSED m b 1 malformed"
+    expect tell("STUCK m b 1 1700000000 0 S") == "REFUSED m b 1 malformed"
+    expect tell("RETIRED m b 1 30 0 S 64") == "REFUSED m b 1 past"
+    expect tell("RETIRED m b 1 {1 << 36} 0 S 64") == "REFUSED m b 1 future"
+    expect tell("STUCK m b 1 1700000000 0 0000 64") == "REFUSED m b 1 serial"
+    expect ask("REPAIRS S") == ["ERR unknown-module"]
+
+    expect tell("HOLDS m b 1 1700000000 0 S") == "OK m b 1"
+    expect tell("RETIRED m b 1 1700000000 0 S 64") == "OK m b 1"
+    expect ask("REPAIRS S") == ["OK 0"]
+    expect tell("RETIRED m b 2 1700000000 0 S 8388607") == "OK m b 2"
+  })
+}
+
 test "what can't be trusted is refused, changes no answer and leaves its id free" (seed: u64) {
   var rng = random.new(seed)
   errors = samples.traffic(edit rng, 15)
@@ -304,112 +385,36 @@ test "what can't be trusted is refused, changes no answer and leaves its id free
   })
 }
 
-test "data that an earlier build saved still counts, and its repeats are acknowledged" {
-  with_server(() => {
-    send_sigterm()
-    expect run_command("", program: "earlier-build").exit_code == 0
-    start([])
+// ## Repeats, and reports that arrive at once
 
-    modules: List<Text> = ["OK 1", "0000 machine=m slot=0 errors=1"]
-    expect ask("MODULES") == modules
-    expect tell(old_report) == "OK m b 1"
-    expect tell("ERROR m b 2 1700000000 0 0000 1 2 3 0") == "REFUSED m b 2 serial"
-    expect ask("MODULES") == modules
+test "a repeat is acknowledged even if the collector's clock has since been set back" {
+  with_server(() => {
+    text = "ERROR m b 1 {Clock.now().seconds()} 0 S 1 2 3 0"
+    expect tell(text) == "OK m b 1"
+
+    move_clock(-1h)
+    expect tell(text) == "OK m b 1"
+    expect ask("MODULES") == ["OK 1", "S machine=m slot=0 errors=1"]
   })
 }
 
-test "two modules that give a placeholder serial aren't taken for one" {
+test "a report under a reused boot is acknowledged and dropped, and one under a fresh boot counts" {
   with_server(() => {
-    for column in 0..3 {
-      _ = tell("ERROR east b {column} 1700000000 0 0000 1 2 {column} 0")
-    }
+    expect tell("HOLDS m b 1 1700000000 0 OLD") == "OK m b 1"
+    expect tell("HOLDS m b 1 1700009000 0 NEW") == "OK m b 1"
+    expect ask("MODULES") == ["OK 1", "OLD machine=m slot=0 errors=0"]
 
-    _ = tell("HOLDS west b 0 1700000100 0 0000")
-    expect ask("PAGES 64") == ["OK 0"]
+    expect tell("HOLDS m 5f3a9c0e71d24b86 1 1700009000 0 NEW") == "OK m 5f3a9c0e71d24b86 1"
+    expect ask("MODULES") == ["OK 2", "NEW machine=m slot=0 errors=0", "OLD removed errors=0"]
   })
 }
 
-test "a serial that's all zeros or all letters F is refused, and no other" {
-  (verb, rest) = each(("HOLDS", ""), ("ERROR", " 1 2 3 0"), ("RETIRED", " 64"), ("STUCK", " 64"))
+test "copies of a report that arrive at once are counted once" {
   with_server(() => {
-    for serial in ["0", "0000", "FFFFFFFF", "ffFF"] {
-      expect tell("{verb} m b 0 1700000000 0 {serial}{rest}") == "REFUSED m b 0 serial"
-    }
+    replies = tell_at_once(List.filled_by(4, i => "ERROR m b {i / 2} 1700000000 0 S 1 2 3 5"))
 
-    expect ask("MODULES") == ["OK 0"]
-    for at, serial in ["0F", "00001", "F-F"] {
-      expect tell("{verb} m b {at} 1700000000 0 {serial}{rest}") == "OK m b {at}"
-    }
-
-    expect ask("MODULES")[0] == "OK 3"
-  })
-}
-
-test "a report is judged as malformed, then as a repeat, then by its date, then by its serial" {
-  with_server(() => {
-    expect tell("ERROR m b 1 30 0 0000 32 2 3 0") == "REFUSED m b 1 malformed"
-    expect tell("ERROR m b 1 30 0 0000 1 2 3 0") == "REFUSED m b 1 past"
-    expect tell("ERROR m b 1 {1 << 36} 0 0000 1 2 3 0") == "REFUSED m b 1 future"
-    expect tell("ERROR m b 1 1700000000 0 0000 1 2 3 0") == "REFUSED m b 1 serial"
-
-    expect tell("HOLDS m b 1 1700000000 0 S") == "OK m b 1"
-    expect tell("ERROR m b 1 30 0 0000 32 2 3 0") == "REFUSED m b 1 malformed"
-    expect tell("ERROR m b 1 30 0 0000 1 2 3 0") == "OK m b 1"
-    expect tell("ERROR m b 1 1700000000 0 0000 1 2 3 0") == "OK m b 1"
-    expect ask("MODULES") == ["OK 1", "S machine=m slot=0 errors=0"]
-  })
-}
-
-// Restarts the collector with these tokens, which it has to refuse without showing any.
-fn expect_refused(setting: Str, secrets: [Text]) {
-  send_sigterm()
-  since = checkpoint()
-  start(["TOKENS={setting}"])
-  expect since.exit_codes() == [2]
-  expect since.output() == ""
-  expect since.log_lines().last() == "error: each token in TOKENS needs at least 16 bytes"
-  for secret in secrets { expect not since.was_logged(secret) }
-}
-
-fn can_log_in(secret: Str) -> Bool {
-  reply = write_bytes("technician", "LOGIN {secret}\n", 5s).bytes()
-  close("technician")
-  reply == "OK 0\n"
-}
-
-test "the collector doesn't start with a token of under 16 bytes" {
-  with_server(() => {
-    expect_refused("ann:0123456789abcdef,bob:0123456789abcde", ["0123456789abcde"])
-
-    start(["TOKENS=ann:0123456789abcdef"])
-    expect can_log_in("0123456789abcdef")
-  })
-}
-
-// TOKENS can also be a JSON object from tokens to names, where an escape makes a token look longer.
-test "however TOKENS is written, the collector starts just when every token is long" (seed: u64) {
-  var rng = random.new(seed), owners = Map<Text, Text>()
-  for initial in ["X", "Y", "Z"][..1 + rng.below(3)] {
-    var secret = "{initial}"
-    size = if rng.below(4) == 0 { 1 + rng.below(16) } else { 15 + rng.below(3) }
-    while secret.size < size { secret.add(["7", ":", "é"][rng.below(3)]) }
-    owners[secret] = "n".repeat(1 + rng.below(20))
-  }
-
-  members = owners.map((secret, name) => "\"{secret}\": \"{name}\"").join(", ")
-  setting = match rng.below(3) {
-    0 => owners.map((secret, name) => "{name}:{secret}").join(",")
-    1 => "\{{members}}"
-    else => " \{ {members.replace("7", `\u0037`)} }"
-  }
-
-  with_server(() => {
-    if owners.any((secret, _) => secret.size < 16) {
-      expect_refused(setting, owners.keys())
-    } else {
-      start(["TOKENS={setting}"])
-      for secret, _ in owners { expect can_log_in(secret) }
-    }
+    expect replies == ["OK m b 0", "OK m b 0", "OK m b 1", "OK m b 1"]
+    expect ask("ERRORS S") == ["OK 1", "cell bank=1 row=2 column=3 reported=2 suppressed=10"]
   })
 }
 
@@ -419,6 +424,64 @@ test "a refused report that races a sound one with the same id is never the one 
   with_server(() => {
     replies = tell_at_once([doubtful, "HOLDS m b 1 1700000000 0 S", doubtful])
     expect replies[1] == "OK m b 1"
+    expect ask("MODULES") == ["OK 1", "S machine=m slot=0 errors=0"]
+  })
+}
+
+test "of reports about one page that arrive at once, the greatest number decides" {
+  verbs = ["RETIRED", "RETIRED", "RETIRED", "STUCK"]
+  texts = List.filled_by(4, i => "{verbs[i]} m b {i} {1_700_000_003 - i} 0 S 64")
+  with_server(() => {
+    replies = tell_at_once(texts)
+
+    expect replies == ["OK m b 0", "OK m b 1", "OK m b 2", "OK m b 3"]
+    power_loss()
+    start([])
+    expect ask("REPAIRS S") == ["OK 1", "stuck page=64 faulty=no time=2023-11-14T22:13:20.000Z"]
+  })
+}
+
+// ## Failing disks
+
+test "a report that can't be saved isn't acknowledged, and can be sent again" {
+  with_server(() => {
+    set_disk_fault(:full)
+    expect tell("ERROR m b 1 1700000000 0 S 1 2 3 0") == "RETRY m b 1"
+
+    set_disk_fault(:ok)
+    expect tell("ERROR m b 1 1700000000 0 S 1 2 3 0") == "OK m b 1"
+    expect ask("ERRORS S") == ["OK 1", "stray bank=1 row=2 column=3 reported=1 suppressed=0"]
+  })
+}
+
+test "a copy isn't acknowledged on the strength of a report that then fails to be saved" {
+  with_server(() => {
+    text = "ERROR m b 1 1700000000 0 S 1 2 3 0"
+    set_disk_fault(each(:full, :error))
+    replies = tell_at_once([text, text, text])
+    expect replies == ["RETRY m b 1", "RETRY m b 1", "RETRY m b 1"]
+
+    set_disk_fault(:ok)
+    expect tell(text) == "OK m b 1"
+    power_loss()
+    start([])
+    expect ask("ERRORS S") == ["OK 1", "stray bank=1 row=2 column=3 reported=1 suppressed=0"]
+  })
+}
+
+test "what a failed sync left behind isn't taken for a saved report after a restart" {
+  text = "HOLDS m b 1 1700000000 0 S"
+  with_server(() => {
+    set_disk_fault(:error)
+    expect tell(text) == "RETRY m b 1"
+
+    kill()
+    set_disk_fault(:ok)
+    start([])
+    expect tell(text) == "OK m b 1"
+
+    power_loss()
+    start([])
     expect ask("MODULES") == ["OK 1", "S machine=m slot=0 errors=0"]
   })
 }
@@ -435,32 +498,80 @@ test "while the disk is full, a repeat still gets OK, and what can't be trusted 
   })
 }
 
-test "a report of a page is refused, or taken for a repeat, as a HOLDS would be" {
+test "while the disk fails, a repeat gets OK even just after new reports" {
+  texts = [1, 2, 3, 1].map(n => "HOLDS w b {n} 1700000000 0 W") + ["HOLDS m b 1 1700000000 0 S"]
   with_server(() => {
-    expect tell("RETIRED m b 1 1700000000 0 S 8388608") == "REFUSED m b 1 malformed"
-    expect tell("STUCK m b 1 1700000000 0 S") == "REFUSED m b 1 malformed"
-    expect tell("RETIRED m b 1 30 0 S 64") == "REFUSED m b 1 past"
-    expect tell("RETIRED m b 1 {1 << 36} 0 S 64") == "REFUSED m b 1 future"
-    expect tell("STUCK m b 1 1700000000 0 0000 64") == "REFUSED m b 1 serial"
-    expect ask("REPAIRS S") == ["ERR unknown-module"]
-
     expect tell("HOLDS m b 1 1700000000 0 S") == "OK m b 1"
-    expect tell("RETIRED m b 1 1700000000 0 S 64") == "OK m b 1"
-    expect ask("REPAIRS S") == ["OK 0"]
-    expect tell("RETIRED m b 2 1700000000 0 S 8388607") == "OK m b 2"
+
+    set_disk_fault(each(:full, :error))
+    replies = tell_at_once(texts)
+    expect replies == ["RETRY w b 1", "RETRY w b 2", "RETRY w b 3", "RETRY w b 1", "OK m b 1"]
+    expect ask("MODULES") == ["OK 1", "S machine=m slot=0 errors=0"]
   })
 }
 
-test "of reports about one page that arrive at once, the greatest number decides" {
-  verbs = ["RETIRED", "RETIRED", "RETIRED", "STUCK"]
-  texts = List.filled_by(4, i => "{verbs[i]} m b {i} {1_700_000_003 - i} 0 S 64")
+// Each report has a module of its own, so MODULES shows which of them were saved.
+test "however the disk fails, a saved report's copies all get OK, and no other's do" (seed: u64) {
+  var rng = random.new(seed), acknowledged = Set<Int>()
   with_server(() => {
-    replies = tell_at_once(texts)
+    for round in 1..=4 {
+      set_disk_fault(
+        match rng.below(5) {
+          0 => :ok
+          1 => :full
+          2 => :error
+          else => :error_after(1 + rng.below(2))
+        },
+        optional: true,
+      )
+      numbers = List.filled_by(8, _ => rng.below(3 * round))
+      replies = tell_at_once(numbers.map(n => "HOLDS m b {n} 1700000000 {n} S{n}"))
 
-    expect replies == ["OK m b 0", "OK m b 1", "OK m b 2", "OK m b 3"]
+      acknowledged.extend(numbers.filter(n => replies.has("OK m b {n}")))
+      expect replies
+        == numbers.map(n => "{if acknowledged.has(n) { "OK" } else { "RETRY" }} m b {n}")
+
+      // A kill leaves what wasn't synced for the next run to find.
+      set_disk_fault(:ok)
+      if rng.below(2) == 0 {
+        kill()
+        start([])
+      }
+    }
+
     power_loss()
     start([])
-    expect ask("REPAIRS S") == ["OK 1", "stuck page=64 faulty=no time=2023-11-14T22:13:20.000Z"]
+    modules = ask("MODULES")
+    for n in acknowledged { expect modules.has("S{n} machine=m slot={n} errors=0") }
+  })
+}
+
+test "whatever fails, a report that's repeated until it's acknowledged is counted once" {
+  with_server(() => {
+    text = "ERROR m b 1 1700000000 0 S 1 2 3 5"
+    counted_once: List<Text> = ["OK 1", "cell bank=1 row=2 column=3 reported=1 suppressed=5"]
+    if simulate(() => tell(text)) == "OK m b 1" { expect ask("ERRORS S") == counted_once }
+    expect tell(text, "again") == "OK m b 1"
+
+    power_loss()
+    start([])
+    expect ask("ERRORS S") == counted_once
+    expect tell(text, "once more") == "OK m b 1"
+    expect ask("ERRORS S") == counted_once
+  })
+}
+
+// ## Power failures
+
+test "acknowledged errors are added up by address, and survive a power failure" {
+  with_server(() => {
+    expect tell("ERROR m b 1 1700000000 0 S 1 2 3 0") == "OK m b 1"
+    expect tell("ERROR m b 2 1700000001 0 S 1 2 3 40") == "OK m b 2"
+    expect tell("ERROR m b 3 1700000001 1 S2 1 2 3 0") == "OK m b 3"
+
+    power_loss()
+    start([])
+    expect ask("ERRORS S") == ["OK 1", "cell bank=1 row=2 column=3 reported=2 suppressed=40"]
   })
 }
 
@@ -528,150 +639,55 @@ test "a bank's trip stands after a late plain error, and after a crash" {
   })
 }
 
-test "while the disk fails, a repeat gets OK even just after new reports" {
-  texts = [1, 2, 3, 1].map(n => "HOLDS w b {n} 1700000000 0 W") + ["HOLDS m b 1 1700000000 0 S"]
+test "with several senders at once and a power failure, every answer is the model's" (seed: u64) {
+  var rng = random.new(seed)
+  errors = samples.traffic(edit rng, 30)
+  sent = samples.with_attempts(edit rng, errors, 10)
+  arrivals = samples.as_delivered(edit rng, sent)
+  budget = rng.below(4)
   with_server(() => {
-    expect tell("HOLDS m b 1 1700000000 0 S") == "OK m b 1"
+    for batch in arrivals.chunks(30) {
+      replies = tell_at_once(batch.map(samples.report_text))
 
-    set_disk_fault(each(:full, :error))
-    replies = tell_at_once(texts)
-    expect replies == ["RETRY w b 1", "RETRY w b 2", "RETRY w b 3", "RETRY w b 1", "OK m b 1"]
-    expect ask("MODULES") == ["OK 1", "S machine=m slot=0 errors=0"]
-  })
-}
-
-// Each report has a module of its own, so MODULES shows which of them were saved.
-test "however the disk fails, a saved report's copies all get OK, and no other's do" (seed: u64) {
-  var rng = random.new(seed), acknowledged = Set<Int>()
-  with_server(() => {
-    for round in 1..=4 {
-      set_disk_fault(
-        match rng.below(5) {
-          0 => :ok
-          1 => :full
-          2 => :error
-          else => :error_after(1 + rng.below(2))
-        },
-        optional: true,
-      )
-      numbers = List.filled_by(8, _ => rng.below(3 * round))
-      replies = tell_at_once(numbers.map(n => "HOLDS m b {n} 1700000000 {n} S{n}"))
-
-      acknowledged.extend(numbers.filter(n => replies.has("OK m b {n}")))
-      expect replies
-        == numbers.map(n => "{if acknowledged.has(n) { "OK" } else { "RETRY" }} m b {n}")
-
-      // A kill leaves what wasn't synced for the next run to find.
-      set_disk_fault(:ok)
-      if rng.below(2) == 0 {
-        kill()
-        start([])
-      }
+      expect replies == batch.map(each => "OK {each.id.machine} {each.id.boot} {each.id.sequence}")
+      power_loss()
+      start([])
     }
 
-    power_loss()
+    answers.expect_all(arrivals, budget, line => ask(line))
+  })
+}
+
+// ## Data from earlier builds
+
+const old_report = "ERROR m b 1 30 0 0000 1 2 3 0"
+
+// Saves a report without judging its date or its serial, as earlier builds did.
+fn save_old_report() -> u8 {
+  received = report.parse(old_report) catch _ { return 1 }
+  {
+    with saved_state.Store = database.open() {
+      database.upkeep().run(() => {
+        database.change(rules.no_caller(), (saved, _) => saved.record(received))
+      })
+    }
+  } catch _ {
+    return 1
+  }
+
+  0
+}
+
+test "data that an earlier build saved still counts, and its repeats are acknowledged" {
+  with_server(() => {
+    send_sigterm()
+    expect run_command("", program: "earlier-build").exit_code == 0
     start([])
-    modules = ask("MODULES")
-    for n in acknowledged { expect modules.has("S{n} machine=m slot={n} errors=0") }
-  })
-}
 
-test "what a failed sync left behind isn't taken for a saved report after a restart" {
-  text = "HOLDS m b 1 1700000000 0 S"
-  with_server(() => {
-    set_disk_fault(:error)
-    expect tell(text) == "RETRY m b 1"
-
-    kill()
-    set_disk_fault(:ok)
-    start([])
-    expect tell(text) == "OK m b 1"
-
-    power_loss()
-    start([])
-    expect ask("MODULES") == ["OK 1", "S machine=m slot=0 errors=0"]
-  })
-}
-
-test "a report under a reused boot is acknowledged and dropped, and one under a fresh boot counts" {
-  with_server(() => {
-    expect tell("HOLDS m b 1 1700000000 0 OLD") == "OK m b 1"
-    expect tell("HOLDS m b 1 1700009000 0 NEW") == "OK m b 1"
-    expect ask("MODULES") == ["OK 1", "OLD machine=m slot=0 errors=0"]
-
-    expect tell("HOLDS m 5f3a9c0e71d24b86 1 1700009000 0 NEW") == "OK m 5f3a9c0e71d24b86 1"
-    expect ask("MODULES") == ["OK 2", "NEW machine=m slot=0 errors=0", "OLD removed errors=0"]
-  })
-}
-
-test "the collector doesn't start without a key of 16 bytes" {
-  scenarios.run(main, autostart: false, settings: flags, () => {
-    refused = checkpoint()
-    start(["TOKENS=ann:{token}"])
-    start(["REPORT_KEY=0123456789abcde"])
-    expect refused.exit_codes() == [2, 2]
-    expect refused.output() == ""
-
-    started = checkpoint()
-    start(["REPORT_KEY=0123456789abcdef"])
-    expect started.output() == "listening on 127.0.0.1:8090\n"
-    expect can_log_in(token)
-  })
-}
-
-test "a second collector on the same data exits with code 3, and the first carries on" {
-  with_server(() => {
-    expect tell("HOLDS m b 1 1700000000 0 S") == "OK m b 1"
-    expect run_command("--reports 127.0.0.1:8093 --listen 127.0.0.1:8092").exit_code == 3
-
-    expect tell("HOLDS m b 2 1700000000 1 W") == "OK m b 2"
-    expect ask("MODULES") == ["OK 2", "S machine=m slot=0 errors=0", "W machine=m slot=1 errors=0"]
-  })
-}
-
-test "a datagram and a question can each have 512 bytes, and a longer datagram is ignored" {
-  text = "HOLDS m b 1 1700000000 0 S"
-  signature_size = signed("").size
-  with_server(() => {
-    expect tell(text.pad_end(513 - signature_size)) == ""
-    expect ask("MODULES") == ["OK 0"]
-
-    expect tell(text.pad_end(512 - signature_size)) == "OK m b 1"
-    expect ask("MODULES".pad_end(512)) == ["OK 1", "S machine=m slot=0 errors=0"]
-  })
-}
-
-test "a connection outlasts an unknown module, and then sees later reports, however large" {
-  with_server(() => {
-    expect tell("HOLDS m b 1 1700000000 0 S") == "OK m b 1"
-    log_in()
-    expect ask_logged_in("FAULTS X") == ["ERR unknown-module"]
-
-    expect tell("ERROR m b 2 1700000000 0 S 0 1 1 4294967295") == "OK m b 2"
-    expect ask_logged_in("MODULES") == ["OK 1", "S machine=m slot=0 errors=4294967296"]
-    expect ask_logged_in("PAGES 1") == ["OK 1", "S machine=m slot=0 pages=64"]
-  })
-}
-
-test "a copy of a report from the future is counted once its date is within five minutes" {
-  with_server(() => {
-    text = "HOLDS m b 1 {Clock.now().seconds() + 303} 0 S"
-    expect tell(text) == "REFUSED m b 1 future"
-
-    wait(5s)
-    expect tell(text) == "OK m b 1"
-    expect ask("MODULES") == ["OK 1", "S machine=m slot=0 errors=0"]
-  })
-}
-
-test "a module that was replaced by an unlabeled one keeps its slot until that's reported empty" {
-  with_server(() => {
-    expect tell("ERROR m b 1 1700000000 0 S 0 1 1 1") == "OK m b 1"
-    expect tell("HOLDS m c 1 1700000100 0 0000") == "REFUSED m c 1 serial"
-    expect ask("PAGES 64") == ["OK 1", "S machine=m slot=0 pages=64"]
-
-    expect tell("EMPTY m c 1 1700000100 0") == "OK m c 1"
-    expect ask("PAGES 64") == ["OK 0"]
-    expect ask("MODULES") == ["OK 1", "S removed errors=2"]
+    modules: List<Text> = ["OK 1", "0000 machine=m slot=0 errors=1"]
+    expect ask("MODULES") == modules
+    expect tell(old_report) == "OK m b 1"
+    expect tell("ERROR m b 2 1700000000 0 0000 1 2 3 0") == "REFUSED m b 2 serial"
+    expect ask("MODULES") == modules
   })
 }
