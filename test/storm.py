@@ -1,5 +1,9 @@
 #!/usr/bin/env python3
-"""Storms the built collector up to its limits, kills it, and checks what it remembers."""
+"""Storms the built collector up to its limits, kills it, and checks what it remembers.
+
+A check_ function changes nothing: it only asks questions, or sends reports that are repeats or are
+refused. Each boot is named for what it reports.
+"""
 import hmac
 import itertools
 import os
@@ -25,6 +29,12 @@ def start():
     )
     assert server.stdout.readline().startswith(b"listening")
     return server
+
+
+def kill_and_restart(server):
+    server.kill()
+    server.wait()
+    return start()
 
 
 def tell(bodies, boot, kind="ERROR", seconds=REPORTED_AT, first=0, step=0):
@@ -60,141 +70,200 @@ def ask(question):
         return [lines.readline().rstrip() for _ in range(int(count))]
 
 
-def fill_module():
+def ask_by_serial(question):
+    """For MODULES, PAGES or TRIPS, returns the rest of each line under its module's serial."""
+    lines = [line.split(" ", 1) for line in ask(question)]
+    serials = [serial for serial, _ in lines]
+    assert serials == sorted(set(serials))
+    return dict(lines)
+
+
+def pages_text(pages):
+    return "pages=" + ",".join(map(str, pages))
+
+
+# DEAD is full of failing rows.
+
+DEAD_PAGES = range(100_000)
+SOUND_PAGES = range(100_000, 150_000)
+
+
+def fill_with_failing_rows():
     # Two addresses to a row is the most faults that a module can have.
     errors = [f"0 DEAD {i // 2 % 32} {i // 64} {i % 2} 9" for i in range(MAX_ADDRESSES)]
-    assert tell(errors, "first") == ["OK"] * MAX_ADDRESSES
+    assert tell(errors, "failing-rows") == ["OK"] * MAX_ADDRESSES
 
 
-def check_full_module():
-    assert tell(["0 DEAD 0 0 0 9"], "first") == ["OK"], "a repeat is still acknowledged"
-    assert tell(["0 DEAD 0 0 5 0", "1 FINE 0 0 0 0"], "second") == ["REFUSED full", "OK"]
-    assert tell(["5 DEAD 0 0 0 0"], "third") == ["REFUSED full"], "a known address is refused too"
-    assert tell(["0 DEAD 0 0 5 0"], "unset", seconds=30) == ["REFUSED past"], "the date is judged first"
+def report_errors_in_full_and_sound_modules():
+    assert tell(["0 DEAD 0 0 5 0", "1 FINE 0 0 0 0"], "new-addresses") == ["REFUSED full", "OK"]
 
-    dead = "DEAD machine=dish slot=0"
-    assert ask("MODULES") == [f"{dead} errors=1000000", "FINE machine=dish slot=1 errors=1"]
-    assert ask("HISTORY DEAD")[0].endswith(" errors=1000000")
+
+def check_replies_about_full_module():
+    assert tell(["0 DEAD 0 0 0 9"], "failing-rows") == ["OK"], "a repeat is still acknowledged"
+    assert tell(["5 DEAD 0 0 0 0"], "known-address") == ["REFUSED full"]
+    assert tell(["0 DEAD 0 0 5 0"], "unset-clock", seconds=30) == ["REFUSED past"], "the date is judged first"
+
+
+def check_failing_rows():
+    place = "machine=dish slot=0"
+    assert ask("MODULES") == [f"DEAD {place} errors=1000000", "FINE machine=dish slot=1 errors=1"]
+    [stay] = ask("HISTORY DEAD")
+    assert stay.endswith(" errors=1000000")
     assert len(ask("FAULTS DEAD")) == MAX_ADDRESSES // 2 + 1
     assert len(set(ask("ERRORS DEAD"))) == MAX_ADDRESSES
-    assert ask("PAGES 100000") == [f"{dead} pages=" + ",".join(map(str, range(100_000)))]
-    assert len(ask("PAGES 99999")[0].split(",")) == 99_998
-    assert ask("TRIPS 99999") == [f"{dead} reason=budget"]
-    assert ask("TRIPS 100000") == [f"{dead} reason=full"]
+    assert ask("PAGES 100000") == [f"DEAD {place} {pages_text(DEAD_PAGES)}"]
+    assert len(ask_by_serial("PAGES 99999")["DEAD"].split(",")) == 99_998
+    assert ask("TRIPS 99999") == [f"DEAD {place} reason=budget"]
+    assert ask("TRIPS 100000") == [f"DEAD {place} reason=full"]
 
 
 def move_and_remove_full_module():
-    assert tell(["7 DEAD"], "fourth", "HOLDS", seconds=REPORTED_AT + 1000) == ["OK"]
+    assert tell(["7 DEAD"], "move", "HOLDS", seconds=REPORTED_AT + 1000) == ["OK"]
     assert ask("TRIPS 100000") == ["DEAD machine=dish slot=7 reason=full"]
 
-    assert tell(["7"], "fifth", "EMPTY", seconds=REPORTED_AT + 2000) == ["OK"]
-    assert ask("MODULES")[0] == "DEAD removed errors=1000000"
+    assert tell(["7"], "removal", "EMPTY", seconds=REPORTED_AT + 2000) == ["OK"]
+    assert ask_by_serial("MODULES")["DEAD"] == "removed errors=1000000"
     assert ask("TRIPS 100000") == ask("PAGES 100000") == []
 
 
-def check_noisy_bank():
-    # Every address is in one failing bank, has a page of its own, and is noisier than the last.
-    errors = [f"2 LOUD 0 {row} {row % 512} {row + 1}" for row in range(MAX_ADDRESSES)]
-    assert tell(errors, "sixth") == ["OK"] * MAX_ADDRESSES
+def retire_half_of_each_row():
+    # The full module comes back, with one page of each row retired, and as many sound pages.
+    pages = [f"7 DEAD {page}" for page in [*DEAD_PAGES[::2], *SOUND_PAGES]]
+    assert tell(pages, "half-rows", "RETIRED", seconds=REPORTED_AT + 3000) == ["OK"] * MAX_PAGES
 
-    loud = "LOUD machine=dish slot=2"
-    pages = [str(row * 64) for row in range(MAX_ADDRESSES)]
+
+def check_half_retired_rows():
+    place = "machine=dish slot=7"
+    faulty = [line.split()[2] for line in ask("REPAIRS DEAD")]
+    assert faulty == ["faulty=yes"] * len(DEAD_PAGES[::2]) + ["faulty=no"] * len(SOUND_PAGES)
+    assert list(ask_by_serial("PAGES 100000")) == ["LOUD"], "only DEAD's budget is spent"
+    assert len(ask_by_serial("PAGES 149999")["DEAD"].split(",")) == 49_999
+    assert ask_by_serial("PAGES 150000")["DEAD"] == f"{place} {pages_text(DEAD_PAGES[1::2])}"
+    assert ask_by_serial("TRIPS 149999")["DEAD"] == f"{place} reason=budget"
+    assert ask_by_serial("TRIPS 150000")["DEAD"] == f"{place} reason=full"
+
+
+# LOUD is one failing bank, where every address has a page of its own and is noisier than the last.
+
+
+def fill_with_noisy_bank():
+    errors = [f"2 LOUD 0 {row} {row % 512} {row + 1}" for row in range(MAX_ADDRESSES)]
+    assert tell(errors, "noisy-bank") == ["OK"] * MAX_ADDRESSES
+
+
+def check_noisy_bank():
+    place = "machine=dish slot=2"
+    pages = [row * 64 for row in range(MAX_ADDRESSES)]
     for budget in (1, 99_999, 100_000):
-        assert ask(f"PAGES {budget}") == [f"{loud} pages=" + ",".join(pages[-budget:])]
-        assert ask(f"TRIPS {budget}") == [f"{loud} reason=bank"]
+        assert ask(f"PAGES {budget}") == [f"LOUD {place} {pages_text(pages[-budget:])}"]
+        assert ask(f"TRIPS {budget}") == [f"LOUD {place} reason=bank"]
+
+
+# S has no errors, and as many retired pages as one boot may report.
 
 
 def reach_page_limit():
     pages = [f"3 S {page}" for page in range(MAX_PAGES)]
-    assert tell(pages, "b", "RETIRED") == ["OK"] * MAX_PAGES
+    assert tell(pages, "most-pages", "RETIRED") == ["OK"] * MAX_PAGES
 
 
-def check_page_limit():
-    assert tell(["3 S 100000"], "b", "RETIRED", first=MAX_PAGES) == ["REFUSED limit"]
-    assert tell(["3 S 100000"], "b", "RETIRED", seconds=30, first=MAX_PAGES) == ["REFUSED past"]
-    assert tell(["3 S 7"], "b", "STUCK", first=MAX_PAGES) == ["OK"], "a known page is still taken"
+def check_further_page_is_refused():
+    assert tell(["3 S 100000"], "most-pages", "RETIRED", first=MAX_PAGES) == ["REFUSED limit"]
+    assert tell(["3 S 100000"], "most-pages", "RETIRED", seconds=30, first=MAX_PAGES) == ["REFUSED past"]
+
+
+def report_known_page_at_limit():
+    assert tell(["3 S 7"], "most-pages", "STUCK", first=MAX_PAGES) == ["OK"]
     assert ask("REPAIRS S") == [
         f"{'stuck' if page == 7 else 'retired'} page={page} faulty=no time=2023-11-14T22:13:20.000Z"
         for page in range(MAX_PAGES)
     ]
 
-    assert tell(["3 S 100000"], "c", "RETIRED", seconds=REPORTED_AT + 100, first=1) == ["OK"]
+
+def report_further_page_in_new_boot():
+    assert tell(["3 S 100000"], "further-page", "RETIRED", seconds=REPORTED_AT + 100, first=1) == ["OK"]
     assert ask("REPAIRS S") == ["retired page=100000 faulty=no time=2023-11-14T22:15:00.000Z"]
 
 
-def check_half_retired_rows():
-    # The full module comes back, with one page of each row retired, and as many sound pages.
-    halves, sound = range(0, 100_000, 2), range(100_000, 150_000)
-    pages = [f"7 DEAD {page}" for page in [*halves, *sound]]
-    assert tell(pages, "seventh", "RETIRED", seconds=REPORTED_AT + 3000) == ["OK"] * MAX_PAGES
+# WIDE is full of rows with three addresses, which alternate with rows that have two.
 
-    dead = "DEAD machine=dish slot=7"
-    faulty = [line.split()[2] for line in ask("REPAIRS DEAD")]
-    assert faulty == ["faulty=yes"] * len(halves) + ["faulty=no"] * len(sound)
-    assert not ask("PAGES 100000")[0].startswith(dead)
-    assert len(ask("PAGES 149999")[0].split(",")) == 49_999
-    assert ask("PAGES 150000")[0] == f"{dead} pages=" + ",".join(str(page + 1) for page in halves)
-    assert ask("TRIPS 149999")[0] == f"{dead} reason=budget"
-    assert ask("TRIPS 150000")[0] == f"{dead} reason=full"
+ROW_SIZES = list(enumerate([3, 2] * (MAX_ADDRESSES // 5)))
+
+
+def fill_with_spreading_rows():
+    errors = [f"4 WIDE 0 {row} {column} 0" for row, size in ROW_SIZES for column in range(size)]
+    assert tell(errors, "spreading-rows") == ["OK"] * MAX_ADDRESSES
 
 
 def check_spreading_rows():
-    # Rows with three addresses alternate with rows that have two, until the module is full.
-    sizes = [3, 2] * (MAX_ADDRESSES // 5)
-    errors = [f"4 WIDE 0 {row} {column} 0" for row, size in enumerate(sizes) for column in range(size)]
-    assert tell(errors, "eighth") == ["OK"] * MAX_ADDRESSES
-
-    rows = [f"row bank=0 row={row} addresses={size} reported={size} suppressed=0" for row, size in enumerate(sizes)]
+    rows = [f"row bank=0 row={row} addresses={size} reported={size} suppressed=0" for row, size in ROW_SIZES]
     assert ask("FAULTS WIDE") == rows + ["strays addresses=0 reported=0 suppressed=0"]
     assert [line.split()[0] for line in ask("ERRORS WIDE")] == ["row"] * MAX_ADDRESSES
 
-    wide = "WIDE machine=dish slot=4"
-    pages = [str(row * 64 + half) for row in range(len(sizes)) for half in range(2)]
-    assert ask("PAGES 80000")[-1] == f"{wide} pages=" + ",".join(pages)
-    assert ask("TRIPS 79999")[-1] == f"{wide} reason=budget"
-    assert ask("TRIPS 80000")[-1] == f"{wide} reason=full"
+    place = "machine=dish slot=4"
+    pages = [row * 64 + half for row, _ in ROW_SIZES for half in range(2)]
+    assert ask_by_serial("PAGES 80000")["WIDE"] == f"{place} {pages_text(pages)}"
+    assert ask_by_serial("TRIPS 79999")["WIDE"] == f"{place} reason=budget"
+    assert ask_by_serial("TRIPS 80000")["WIDE"] == f"{place} reason=full"
 
 
-def check_slow_columns():
-    # An error every 15 minutes gives each bank 3 a day, and each column one every 167 days.
+# YEARS has a stray every 15 minutes. That gives each bank 3 a day, and each column one in 167 days.
+
+
+def fill_with_years_of_strays():
     errors = [f"5 YEARS {i % 32} {i // 32} {i // 32 % 500} 0" for i in range(MAX_ADDRESSES)]
-    assert tell(errors, "ninth", seconds=1_600_000_000, step=900) == ["OK"] * MAX_ADDRESSES
+    assert tell(errors, "years-of-strays", seconds=1_600_000_000, step=900) == ["OK"] * MAX_ADDRESSES
 
+
+def check_years_of_strays():
     assert ask("FAULTS YEARS") == ["strays addresses=100000 reported=100000 suppressed=0"]
-    assert ask("TRIPS 64")[-1] == "YEARS machine=dish slot=5 reason=full"
+    assert ask_by_serial("TRIPS 64")["YEARS"] == "machine=dish slot=5 reason=full"
+
+
+# ZONE has 31 points in every week of one bank, so the search for a bad week goes through them all.
+
+
+def fill_with_almost_a_bank():
+    errors = [f"6 ZONE 0 {row} {row % 31} 0" for row in range(MAX_ADDRESSES)]
+    assert tell(errors, "almost-a-bank", step=1) == ["OK"] * MAX_ADDRESSES
 
 
 def check_almost_a_bank():
-    # Every week of the bank has 31 points, so the search for a bad one goes through them all.
-    errors = [f"6 ZONE 0 {row} {row % 31} 0" for row in range(MAX_ADDRESSES)]
-    assert tell(errors, "tenth", step=1) == ["OK"] * MAX_ADDRESSES
-
-    zone = "ZONE machine=dish slot=6"
     assert [line.split()[0] for line in ask("FAULTS ZONE")] == ["column"] * 31 + ["strays"]
-    assert ask("TRIPS 64")[-1] == f"{zone} reason=column"
+    assert ask_by_serial("TRIPS 64")["ZONE"] == "machine=dish slot=6 reason=column"
 
 
 def main():
     server = start()
     try:
-        fill_module()
-        server.kill()
-        server.wait()
-
-        server = start()
-        check_full_module()
+        fill_with_failing_rows()
+        server = kill_and_restart(server)
+        report_errors_in_full_and_sound_modules()
+        check_replies_about_full_module()
+        check_failing_rows()
         move_and_remove_full_module()
-        check_noisy_bank()
-        reach_page_limit()
-        server.kill()
-        server.wait()
 
-        server = start()
-        check_page_limit()
+        fill_with_noisy_bank()
+        check_noisy_bank()
+
+        reach_page_limit()
+        server = kill_and_restart(server)
+        check_further_page_is_refused()
+        report_known_page_at_limit()
+        report_further_page_in_new_boot()
+
+        retire_half_of_each_row()
         check_half_retired_rows()
+
+        fill_with_spreading_rows()
         check_spreading_rows()
-        check_slow_columns()
+
+        fill_with_years_of_strays()
+        check_years_of_strays()
+
+        fill_with_almost_a_bank()
         check_almost_a_bank()
+
         server.terminate()
         assert server.wait(20) == 0
     finally:
