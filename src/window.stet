@@ -22,7 +22,6 @@ fn has_bad_window(
       not fills_window(burst, by_age[at..], threshold, span, position)
     }
 
-    prove is_oldest_first(by_age[at..])
     window.begin_at(first, span, position)
     if window.points() >= threshold {
       proof strong_window_has_burst(window, by_age[at..], spots, threshold, span, position)

@@ -47,8 +47,6 @@ proof fn rows_leave_no_cell(spots: [Spot], rows: Diagnosis, left: [Spot], cells:
   require every spot in left { rows.strays.has(spot) }
   claim every one in cells.faults, other in rows.faults {
     if one.region is :cell(cell) { other.region != :row(cell.bank, cell.row) }
-  } by {
-    prove any spot in one.spots { one.region == :cell(spot.address) and rows.strays.has(spot) }
   }
 }
 
@@ -71,7 +69,6 @@ proof fn bursts_are_found(spots: [Spot], rows: Diagnosis, banks: Diagnosis, colu
       banks.has_fault_over(region) or columns.has_fault_over(region)
     }
   } by {
-    prove every spot in burst { rows.strays.has(spot) }
     burst_is_found(region, burst, rows.strays, banks, columns)
   }
 }
@@ -126,7 +123,5 @@ proof fn evidence_is_found_again(fault: Fault, spots: [Spot], diagnosis: Diagnos
         and is_outside_rows(fault.region, fault.spots, spots) {
       diagnosis.has_fault_over(fault.region)
     }
-  } by {
-    prove is_outside_rows(fault.region, burst, spots)
   }
 }

@@ -96,7 +96,6 @@ proof fn best_addresses_have_the_points(seen: [Spot], in_storm: [Spot], position
   shared = seen.filter(spot => stormy.has(position(spot)))
   rest = seen.filter(spot => not stormy.has(position(spot)))
   pigeonhole(shared, position, stormy)
-  prove shared.size + rest.size == seen.size
   prove in_storm.sum(worth) == 2 * in_storm.size
   prove rest.sum(worth) >= rest.size
 }
