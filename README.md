@@ -1,9 +1,9 @@
 # Patterns in Memory Errors
 
-A collector of corrected memory errors. Machines report errors over UDP, and the pages that they've retired. The collector saves them, tells stray flips from failing cells, rows, columns and banks, and answers technicians over TCP: which pages to retire, and which modules justify a trip to the site.
+This program collects the corrected memory errors of a radio telescope's computers. The machines report their errors over UDP, along with the pages of memory that they've retired. The collector saves those reports, and tells stray flips from failing cells, rows, columns and banks. Technicians ask it over TCP which pages to retire, and which modules justify a trip to the site.
 
 ## Try it
-`stet build` writes the program to tmp/main. Then, in bash:
+Run `stet build`, which writes the program to tmp/main. Then run this in bash. It starts a collector, reports three errors in one module, and asks what to do about them.
 
     export REPORT_KEY=$(openssl rand -hex 16) TOKEN=$(openssl rand -hex 16)
     DATA=$(mktemp -d) TOKENS=ann:$TOKEN tmp/main --reports 127.0.0.1:9700 --listen 127.0.0.1:9701 &
@@ -24,8 +24,9 @@ A collector of corrected memory errors. Machines report errors over UDP, and the
     head -n 7 <&3
     kill $!
 
-The module has moved from east to west, and its errors there complete a failing row. Retiring two pages saves a trip:
+The collector says where it's listening, and then come the answers:
 
+    listening on 127.0.0.1:9701
     OK 0
     OK 2
     row bank=1 row=2 addresses=2 reported=2 suppressed=250
@@ -34,11 +35,40 @@ The module has moved from east to west, and its errors there complete a failing 
     SN42 machine=west slot=7 pages=130,131
     OK 0
 
-REPORT_KEY is shared by the machines, and needs 16 bytes or more. TOKENS has a `name:token` for each technician, with commas between them. Each token needs 16 bytes or more too. With a shorter key or token, the collector exits with code 2 before it listens. Make tokens random, since guesses from a private address aren't limited. The data goes in the folder that DATA names, or else in data/. Nothing is encrypted, so keep both ports on a private network.
+The module has moved from east to west, and its errors there complete a failing row. Retiring two pages saves a trip.
 
-Each address with errors takes about 50 bytes of memory, and each retired or stuck page about 30 for every boot that reports it. A question about a full module takes up to some 90 MB while it runs. Each gap that a lost or refused report leaves in a boot's numbers takes about 22 bytes, and nothing is ever freed. A question that runs out of memory loses its connection, and PAGES and TRIPS read every installed module, so leave room for a full one.
+As it starts, the collector also logs three notices to standard error, which are all expected here. Those that begin with `app:` and `journal:` say that it found no data and is starting empty. The one that begins with `backup:` says that it knows of no backup.
 
-Data from before RETIRED and STUCK still opens, but those earlier builds refuse this one's data. Copy the folder before you upgrade, in case you need to go back.
+## Running the collector
+### Settings
+`--reports` gives the UDP address that machines send to, and `--listen` the TCP address that technicians connect to. Nothing is encrypted, so keep both on a private network. The other settings are environment variables.
+
+| Variable | Meaning |
+|-|-|
+| `REPORT_KEY` | The machines share this key. It's required, and needs 16 bytes or more. |
+| `TOKENS` | This has a `name:token` for each technician, with commas between them. It's required, and each token needs 16 bytes or more. Make tokens random, since guesses from a private address aren't limited. |
+| `DATA` | The data goes in this folder, or else in data/. |
+| `DATA_THERE` | Set this to 1 once there's data, and the collector won't start if that's missing. |
+| `BACKUP_SENT` | This names the folder that has the receipts of backups (`stet doc BACKUPS`). Set it to `none` if the data needs no backup. |
+
+The collector's own clock must be right. While it's over five minutes slow, every fresh report is refused as from the future, and is lost.
+
+### Exit codes
+| Code | Meaning |
+|-|-|
+| 0 | It was asked to stop, and shut down cleanly. |
+| 1 | It failed for a reason that isn't below. |
+| 2 | A setting is missing or bad, such as a short key or token. It exits before it listens. |
+| 3 | Another collector is using the data. |
+| 4 | The data is damaged. |
+
+### Memory
+Each address with errors takes about 50 bytes of memory, and each retired or stuck page about 30 for every boot that reports it. Each gap that a lost or refused report leaves in a boot's numbers takes about 22 bytes, and nothing is ever freed.
+
+A question about a full module takes up to some 90 MB while it runs. A question that runs out of memory loses its connection, and PAGES and TRIPS read every installed module, so leave room for a full one.
+
+### Upgrades
+Data from before RETIRED and STUCK still opens, but those earlier builds refuse this one's data. Before you upgrade, stop the collector and copy the folder, in case you need to go back.
 
 ## The layout
 A module has 32 banks of 131,072 rows of 1,024 columns, all counted from 0. A row fills two pages of 4 KiB. Within its module, an address is in page `(row * 32 + bank) * 2 + column / 512`.
@@ -53,20 +83,18 @@ A datagram has at most 512 bytes: the HMAC-SHA-256 of its text under REPORT_KEY,
     EMPTY machine boot sequence time slot
 
 - `machine`, `boot` and `serial` have 1 to 64 letters, digits, `-`, `_` or `.`. `time` is in Unix seconds, and `slot` is from 0 to 255.
-- `machine boot sequence` is the report's id. A machine picks a new `boot` whenever its reporter starts, and whenever a module is put in while its reporter is running. It numbers its reports consecutively from there.
-- **A `boot` is never used twice, so draw it at random,** as `openssl rand -hex 8` does. A counter or a clock can be reset. A report under an id that's been used is taken for a repeat, whatever it says, so it's acknowledged with `OK` and dropped.
-- A machine has to set its clock before it reports, since the reports' times decide where modules are. A report dated before 1577836800, the start of 2020, is refused as `past`, and the machine should then set its clock and report afresh. A clock that's slow but past that date is believed.
-- The collector's own clock must be right. While it's over five minutes slow, every fresh report is refused as from the future, and is lost.
-- A serial that's all zeros, or all letters F in either case, is a placeholder and is refused. The machine must then send a unique label for that module instead. Modules that share any other serial are pooled as one.
-- `suppressed` is how many of the module's errors went unreported since its last report, up to 4,294,967,295.
-- A machine sends HOLDS or EMPTY for each slot whenever it picks a new `boot`. That's how the collector learns that a quiet module has moved, or that a bad one is gone.
-- **A machine also sends a fresh HOLDS or EMPTY for each slot every ten minutes,** with its next sequence number and the present time. If its clock was set back across a reboot, the collector can't tell the new boot's reports from late ones. A slot's answers can then be stale until such a report is dated after the old boot's last: they may name the old module, or take pages for retired that are back in use.
+- `machine boot sequence` is the report's id.
+- ERROR reports a corrected error. `suppressed` is how many of the module's errors went unreported since its last report, up to 4,294,967,295.
+- HOLDS says which module is in a slot, and EMPTY that none is.
 - RETIRED says that the machine has taken a page out of use, and STUCK that it tried and couldn't. `page` is from 0 to 8,388,607, and needn't have had errors. Both count as a HOLDS for MODULES and HISTORY.
-- A machine has to report its retired and stuck pages again, for all of its modules, whenever it picks a new `boot`, since those of an earlier `boot` no longer count.
 
-The reply is signed in the same way. `OK id` means that the report is on disk. After `RETRY id` or silence, send it again, since a repeat is counted once. A repeat of an acknowledged report gets `OK` even while the disk's writes or syncs are failing. A datagram without a good signature, verb and id gets no reply.
+The reply is signed in the same way. A datagram without a good signature, verb and id gets no reply, and nor does one that's too long.
 
-`REFUSED id why` means give that report up. It has changed nothing, and hasn't used up its id. The first of these that applies is the reply:
+- `OK id` means that the report is on disk. A repeat is counted once, and gets `OK` even while the disk's writes or syncs are failing.
+- `RETRY id` means that the report couldn't be saved.
+- `REFUSED id why` means that the report has changed nothing, and hasn't used up its id.
+
+The first of these that applies is the reply:
 
 | Reply | The report |
 |-|-|
@@ -77,6 +105,21 @@ The reply is signed in the same way. `OK id` means that the report is on disk. A
 | `REFUSED id serial` | has a serial that's a placeholder |
 | `REFUSED id full` | is an ERROR in a module that has had errors at 100,000 addresses |
 | `REFUSED id limit` | is a RETIRED or a STUCK of a further page, when that slot has reported 100,000 of the module's pages in that boot |
+
+## What a machine has to do
+1. **Set its clock before it reports,** since the reports' times, and not their order of arrival, decide where modules are. After a refusal as `past`, set the clock and report afresh. A clock that's slow is believed, so long as it has reached 2020.
+2. **Pick a new `boot` whenever its reporter starts, and whenever a module is put in** while the reporter is running. Number the boot's reports consecutively.
+3. **Draw each `boot` at random,** as `openssl rand -hex 8` does, so that none is used twice. A counter or a clock can be reset. A report under an id that's been used is taken for a repeat, whatever it says, so it gets `OK` and is dropped.
+4. **Begin each `boot` with HOLDS or EMPTY for every slot.** That's how the collector learns that a quiet module has moved, or that a bad one is gone.
+5. **Send a fresh HOLDS or EMPTY for every slot every ten minutes,** with the next sequence number and the present time. If a clock was set back across a reboot, the collector can't tell the new boot's reports from late ones. A slot's answers can then be stale until such a report is dated after the old boot's last: they may name the old module, or take pages for retired that are back in use.
+6. **Give each module a serial of its own.** One that's all zeros, or all letters F in either case, is a placeholder and is refused, so send a unique label for that module instead. Modules that share any other serial are pooled as one.
+7. **Send a report again after `RETRY` or silence,** and give it up after `REFUSED`.
+
+A machine that sends neither RETIRED nor STUCK takes each list from PAGES in place of the earlier ones. A machine that does send them has three more duties:
+
+8. **Keep the pages that it has retired out of use,** since a list has only what's left to do.
+9. **Report on one list before the next is asked for,** since a page uses no budget until it's reported.
+10. **Report all of its modules' retired and stuck pages again in each new `boot`,** since those of an earlier one no longer count.
 
 ## Faults
 An address with errors is worth one point, however often it repeats. It's worth two if it was seen in a storm (`suppressed` wasn't 0), since its neighbors' reports may have been suppressed. Each kind below takes its errors from those that the kinds above it left.
@@ -104,15 +147,13 @@ An address with 2 errors or more, including suppressed ones, is *noisy*. In a fa
 ## Retired and stuck pages
 A reboot or a move puts pages back into use. So a RETIRED or a STUCK holds only while its module is installed, and the latest report about that module has the same machine, boot and slot. Among those that hold for a page, the greatest sequence number decides whether it's *retired* or *stuck*, whatever their times and order of arrival. Any other page is neither.
 
-If a module leaves a slot and comes back to it within one boot, its earlier RETIRED and STUCK reports hold again. Those pages aren't listed, even if the move put them back into use. **So a machine has to pick a new `boot` whenever a module is put in while its reporter is running.**
+If a module leaves a slot and comes back to it within one boot, its earlier RETIRED and STUCK reports hold again. Those pages aren't listed, even if the move put them back into use.
 
 A page is *faulty* if it belongs to a failing cell or row, or to a noisy address in a failing column or bank. Errors in retired and stuck pages count as any others do, so those pages can be faulty too.
 
 - A retired or stuck page is never listed.
 - Every retired page, faulty or not, uses one page of its module's budget. A stuck page uses none. Only what remains can be spent, which may be nothing.
 - A row with one page retired or stuck costs only its other page, and is worth all of its errors.
-
-**For a machine that sends these reports, a list from PAGES doesn't replace the earlier ones.** It has only what's left to do, so keep the pages that are already retired out of use. Have the machine report on one list before you ask for the next, since a page uses no budget until it's reported.
 
 ## Questions
 Send one to a line, beginning with `LOGIN token`. An answer is `OK n` and then n lines. Or it's `ERR unknown-module` or `ERR busy`, or else `ERR denied` or `ERR malformed`, which close the connection.
@@ -127,49 +168,27 @@ Send one to a line, beginning with `LOGIN token`. An answer is `OK n` and then n
 | `REPAIRS serial` | retired or stuck page, in order, with the time of the report that decided, as in `retired page=64 faulty=yes time=2023-11-14T22:13:20.000Z`. A removed module has none |
 | `HISTORY serial` | place that the module has been, oldest first |
 
-## What's proved, and what's tested
-The proofs go from a parsed report to the saved data, and from there to the lists of pages and trips. They don't rule out a panic or running out of memory, and they assume that the store works as it says.
+## What's proved
+The proofs go from a parsed report to the saved data, and from there to the lists of pages and trips. They assume that the store works as it says, and don't rule out a panic or running out of memory.
 
-Proved about counting:
-- A new report that's accepted adds its errors under its module's serial, whichever machine sent it, and changes nothing about any other address.
-- Its id is never forgotten, and no other id is mistaken for it.
-- Recording a repeat changes nothing. Recording refuses only a new error in a full module or a new page beyond the limit, and always refuses those.
-- An address's count never goes down, and the histories gain as many errors as the addresses do. Both are also checked at every save.
-- A reply says `OK` only after that very report was recorded and the store has confirmed a write to disk, or after its id was found among those that the store says are on disk. That the write includes the report, and that those ids are really on disk, is only tested.
-- A reply says `RETRY` only if the report's id was looked for on disk and wasn't found. That a copy gets `OK` when its report was saved while it waited is only tested.
-- A datagram whose write to disk succeeded is never answered `REFUSED`. That a later copy of a counted report is never refused is only tested.
-- The checks for `past`, `future` and `serial` are exactly the table's. That a report which fails one gets that reply, in the table's order, is only tested.
-- A report that's dated before 2020, or has a placeholder, is never recorded. Keeping out a report from the future is only tested.
+- **Counting.** Recording a report adds its errors once, under its module's serial, whichever machine sent it. A repeat changes nothing, and nor does a report that's refused. No count ever goes down.
+- **Replies.** `OK` is sent only after the store has confirmed a write, or has said that the id is on disk. A report from before 2020, or with a placeholder, is never recorded.
+- **Places.** The latest reports decide where a module is, and the greatest sequence number in its present slot and boot decides whether a page is retired or stuck. The order of arrival doesn't matter.
+- **Faults.** Every error belongs to exactly one fault or to the strays. One address never makes a row, and a noisy address is never a stray. Every fault has the evidence that the table asks for, and every region that has it, among the errors that the kinds above it left, is found. Errors at new addresses never call off a bank or a column, unless they make a row fail, though a column can become part of a bank.
+- **Pages.** Each listed page is a faulty page of an installed module, and is neither retired nor stuck. A list stays within what remains of the budget, and has every page that's still needed if they all fit.
+- **Trips.** An installed module justifies a trip exactly when one of the five reasons is true, and the first true one is given. Without a trip, each of its faulty pages is listed or retired.
+- **Access.** A report is read only after its signature has been accepted, and a question is answered only after a token has been accepted on that connection.
 
-Proved about where modules are:
-- Whatever order the recorded reports arrived in, a module is in a slot exactly when one of them puts it there, and no later one is about that module or that slot.
-- A report extends its module's stay in that slot and boot, and no other stay. Joining stays into a history is only tested.
+`stet prove --list-claims` lists all of the claims.
 
-Proved about retired and stuck pages:
-- Whatever order the recorded reports arrived in, the greatest sequence number decides about a page, within one slot and boot.
-- PAGES, TRIPS and REPAIRS count a page as retired or stuck only if its module is installed, and it was reported from the same slot and boot as that module's latest report. They miss no such page.
-- REPAIRS has every retired or stuck page and no other, and says rightly whether each is faulty. That it has each once, in order, is only tested.
+## What's only tested
+- Acknowledged reports are really on disk, and survive crashes and power failures.
+- A copy of a counted report always gets `OK`. A report from the future is kept out, and refusals come in the table's order.
+- A tight budget covers the most errors.
+- A module's stays are joined into the right history.
+- Reports and questions are parsed correctly, and answers are printed correctly and in order.
+- Wrong signatures and tokens are rejected, bad settings stop the collector, and the limits on datagrams and connections hold.
 
-Proved about faults:
-- Each of a module's saved errors ends up in exactly one fault or in the strays.
-- A failing row or column has errors at two addresses or more, and a failing bank in two columns or more.
-- A fault's errors all lie within it, and no row, bank, column or cell is found twice.
-- Every fault has the points or the errors that the table asks for. A column's 5 points first appeared within 90 days. A bank's 32 did within 7 days, at just one address in each column. None of those is in a failing row.
-- Every failing row is found, with all of its errors, including one that has two addresses and a neighbor with 3 points or more.
-- A row with 3 points or more fails whatever its neighbors have. One with fewer never fails unless a neighbor has 3 or more.
-- A noisy address is never a stray.
-- Every bank or column that has those points outside failing rows is found, whatever other errors it has had, unless it's a column in a failing bank. That it then takes all of its errors, whatever their dates, is only tested.
-- Errors at new addresses never call off a failing bank or column, unless they make a row fail. At most, a column becomes part of a failing bank.
+The tests compare all seven answers with a slow model (src/model.tests), after drawn reports have been repeated, lost and shuffled. src/main.tests runs the whole server with many senders at once, failing disks and power failures. test/storm.py fills modules to their limits in the built program.
 
-Proved about repairs, going by those faults:
-- Pages and trips are only for installed modules, and name the slot that each is in.
-- Each listed page is faulty, and is neither retired nor stuck. A list never takes its module's retired pages past the budget. No page is listed twice, and a row's pages that are still needed are listed together or not at all.
-- When the remaining budget can pay for all the pages that an installed module still needs, every noisy address is in a listed, retired or stuck page, whatever fault it belongs to.
-- A cell, a row, or a noisy address in a column or a bank is left out of a list only if the pages that it still needs wouldn't fit beside the listed ones. That a tight budget covers the most errors is only tested.
-- An installed module justifies a trip exactly when one of the five reasons under TRIPS is true, and the first true one is given.
-- Without a trip, each faulty page of an installed module is listed, or is retired where the module is now.
-- A module that has no fault and isn't full never justifies a trip, whatever pages are retired or stuck.
-
-Proved about access: a datagram is read as a report only after its signature has been accepted, and a question is answered only after a token has been accepted on that connection. That wrong ones aren't accepted is only tested, and so is that a short token stops the collector from starting.
-
-Also only tested: parsing and printing, the limits on connections, and that acknowledged reports survive crashes and power failures. The lines of all seven answers are compared with a slow model (src/model.tests), after drawn reports for several modules and machines have been repeated, lost and shuffled. One such test runs the whole server, with many senders at once and power failures. Another sends copies of old and new reports at once while the disk fails. test/storm.py fills five modules in the built program: with failing rows, a noisy bank, rows whose faults have spread, years of strays, and columns that are almost a bank. It also reports 100,000 pages each of two modules.
+To check everything, run `stet prove --thorough` and then `stet test --thorough --scripts`.
