@@ -125,36 +125,9 @@ fn find_faults(kind: Kind, spots: [Spot]) -> Diagnosis {
 
   var found = Diagnosis { faults: [], strays: [] }
   for region, inside in suspects {
-    invariant every fault in found.faults {
-      fault.is_shown_by(kind, spots) and not _rest.has(fault.region)
-    }
+    invariant found.sorts_out_all_but(_rest, kind, spots)
 
-    invariant found.faults.all_distinct(fault => fault.region)
-    invariant every spot: Spot {
-      found.strays.has(spot)
-        == (spots.has(spot)
-          and not _rest.has(kind.region_at(spot.address))
-          and not shows_fault(kind.region_at(spot.address), spots))
-    }
-
-    invariant every spot in spots {
-      if not _rest.has(kind.region_at(spot.address))
-          and shows_fault(kind.region_at(spot.address), spots) {
-        any fault in found.faults { fault.region == kind.region_at(spot.address) }
-      }
-    }
-
-    invariant every spot: Spot {
-      found.times_placed(spot)
-        == if _rest.has(kind.region_at(spot.address)) { 0 } else { times_in(spots, spot) }
-    }
-
-    prove inside == spots_in(region, spots)
-    prove every spot: Spot {
-      times_in(inside, spot)
-        == if region.contains(spot.address) { times_in(spots, spot) } else { 0 }
-    }
-
+    proof region_keeps_its_errors(region, spots)
     if region.is_failing(inside, suspects) {
       found.faults.push(Fault { region, spots: inside })
     } else {

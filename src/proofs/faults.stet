@@ -41,6 +41,41 @@ spec fn Diagnosis.sorts_out(self, kind: Kind, spots: [Spot]) -> Bool {
     }
 }
 
+// The same, partway through. It has all the errors of the regions that are done, and no others.
+spec fn Diagnosis.sorts_out_all_but(
+  self,
+  rest: SpecMap<Region, List<Spot>>,
+  kind: Kind,
+  spots: [Spot],
+) -> Bool {
+  (every fault in @faults {
+    fault.is_shown_by(kind, spots) and not rest.has(fault.region)
+  })
+    and @faults.all_distinct(fault => fault.region)
+    and (every spot in spots {
+      region = kind.region_at(spot.address)
+      if not rest.has(region) and shows_fault(region, spots) {
+        any fault in @faults { fault.region == region }
+      }
+    })
+    and (every spot: Spot {
+      region = kind.region_at(spot.address)
+      @strays.has(spot)
+        == (spots.has(spot) and not rest.has(region) and not shows_fault(region, spots))
+    })
+    and every spot: Spot {
+      @times_placed(spot)
+        == if rest.has(kind.region_at(spot.address)) { 0 } else { times_in(spots, spot) }
+    }
+}
+
+proof fn region_keeps_its_errors(region: Region, spots: [Spot]) {
+  claim every spot: Spot {
+    times_in(spots_in(region, spots), spot)
+      == if region.contains(spot.address) { times_in(spots, spot) } else { 0 }
+  }
+}
+
 // A failing row leaves no error behind, from which a cell could be made.
 proof fn rows_leave_no_cell(spots: [Spot], rows: Diagnosis, left: [Spot], cells: Diagnosis) {
   require rows.sorts_out(:row, spots), cells.sorts_out(:cell, left)
